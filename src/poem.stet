@@ -44,10 +44,79 @@ pub fn Poem.is_finished(self) -> Bool { @lines.size == form.line_count }
 // Adds the next line, or fails and leaves the poem as it was.
 pub fn Poem.add(edit self, take line: Line) {
   require @lines.size < form.line_count
+  require line.uses.map(use => use.seat) == form.seats(@lines.size)
+  proved require if form.author(@lines.size) is :operator {
+    every use in line.uses { @is_fair(use) }
+  }
+
   claim fails == (misfit(@words, (old @lines).size, (old line).text) is not none)
   claim @lines == if succeeds { old @lines + [old line] } else { old @lines }
   claim @words == old @words
 
   if misfit(@words, @lines.size, line.text) is some(reason) { fail reason }
   @lines.push(line)
+}
+
+fn Line.has_sense(self, seat: Seat, sense: Size) -> Bool {
+  @uses.has(Use { seat, meaning: :listed(sense) })
+}
+
+// The latest line that has a word in this sense. It's always worked out from the lines, so that a
+// correction has nothing else to update.
+pub fn Poem.last_heard(self, seat: Seat, sense: Size) -> Size? {
+  claim (result is not none) == @is_used(seat, sense)
+
+  @lines.find_last_where(line => line.has_sense(seat, sense))
+}
+
+// The senses of a word that no line has used, in the word's own order.
+pub fn Poem.unused_senses(self, seat: Seat) -> List<Size> {
+  claim every sense in result {
+    sense < @words[seat].senses.size and not @is_used(seat, sense)
+  }
+
+  claim every sense in 0..@words[seat].senses.size { @is_used(seat, sense) or result.has(sense) }
+
+  var unused = List<Size>()
+  for sense in 0..@words[seat].senses.size {
+    if @last_heard(seat, sense) is none { unused.push(sense) }
+  }
+
+  unused
+}
+
+// The senses that the operator may choose from: the unused ones, or if there are none, the one that
+// has waited longest.
+pub fn Poem.neglected_senses(self, seat: Seat) -> List<Size> {
+  claim result.size > 0
+  claim every sense in result { @is_fair(Use { seat, meaning: :listed(sense) }) }
+
+  unused = @unused_senses(seat)
+  if not unused.is_empty() { return unused }
+  var oldest: Size = 0
+  for sense in 1..@words[seat].senses.size {
+    if @turn_of(seat, sense) < @turn_of(seat, oldest) { oldest = sense }
+  }
+
+  [oldest]
+}
+
+fn Poem.turn_of(self, seat: Seat, sense: Size) -> Size {
+  @last_heard(seat, sense) else panic("every sense has been used")
+}
+
+pub spec fn Poem.is_used(self, seat: Seat, sense: Int) -> Bool {
+  any line in @lines {
+    any use in line.uses {
+      use.seat == seat and use.meaning is :listed(meant) and meant == sense
+    }
+  }
+}
+
+// The operator never repeats a sense of a word while an unused one remains.
+pub spec fn Poem.is_fair(self, use: Use) -> Bool {
+  count = @words[use.seat].senses.size
+  use.meaning is :listed(sense)
+    and sense < count
+    and (not @is_used(use.seat, sense) or every other in 0..count { @is_used(use.seat, other) })
 }

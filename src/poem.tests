@@ -6,13 +6,20 @@ fn blank_poem() -> Poem {
   Poem(["spring", "light", "post", "ring", "fall", "bank"].map(name => Word { name, senses }))
 }
 
-fn Poem.try_text(edit self, text: Str) { @add(Line { text, uses: [] }) }
+// Adds a line whose words the writer means in the given sense, and the operator in a neglected one.
+fn Poem.try_text(edit self, text: Str, sense: Size = 0) {
+  is_writers = form.author(@lines.size) is :writer
+  uses = form.seats(@lines.size).map(seat => Use {
+    seat,
+    meaning: :listed(if is_writers { sense } else { @neglected_senses(seat)[0] }),
+  })
 
-// Adds a line that's nothing but its end words, each in the given sense.
+  @add(Line { text, uses })
+}
+
+// Adds a line that's nothing but its end words.
 fn Poem.write(edit self, sense: Size) {
-  seats = form.seats(@lines.size)
-  text = seats.map(seat => @words[seat].name).join(" ")
-  @add(Line { text, uses: seats.map(seat => Use { seat, meaning: :listed(sense) }) })
+  @try_text(form.seats(@lines.size).map(seat => @words[seat].name).join(" "), sense)
 }
 
 test "a line may dress its end word in capitals and punctuation" {
@@ -40,4 +47,26 @@ test "a line of the envoi needs both its words, in order" {
   expect not poem.is_finished()
   poem.write(0)
   expect poem.is_finished()
+}
+
+test "a sense that either of them has used is no longer neglected, for that word alone" {
+  var poem = blank_poem()
+  poem.write(1)
+  expect poem.neglected_senses(0) == [0, 2]
+  expect poem.neglected_senses(1) == [0, 1, 2]
+  poem.write(0)
+  expect poem.neglected_senses(1) == [1, 2]
+}
+
+test "once every sense is used, the one that has waited longest comes around" {
+  var poem = blank_poem()
+
+  // The first word ends lines 1, 8, 16 and 23, of which the writer has the first and the last.
+  for _ in 0..16 { poem.write(1) }
+
+  expect poem.unused_senses(0).is_empty()
+  expect poem.neglected_senses(0) == [1]
+  for _ in 16..23 { poem.write(1) }
+
+  expect poem.neglected_senses(0) == [0]
 }
