@@ -5,11 +5,12 @@ import ./word { Word }
 
 pub type SixWords = List<Word> where it.size == 6
 
-// A sense of a word, by its position in the word's list.
-pub type Meaning = listed(Size)
+// A sense of a word, by its position in the word's list, or in the writer's own words if the list
+// doesn't have it.
+pub type Meaning = listed(Size) | own(Text)
 
 // One appearance of an end word.
-pub data Use { seat: Seat, meaning: Meaning }
+pub data Use { seat: Seat, meaning: Meaning, is_corrected: Bool = false }
 
 pub data Line { text: Text, uses: List<Use> }
 
@@ -57,8 +58,35 @@ pub fn Poem.add(edit self, take line: Line) {
   @lines.push(line)
 }
 
+// Records what the writer meant by one end word of one of their lines.
+pub fn Poem.correct(edit self, at: Size, position: Size, meaning: Meaning) {
+  require at < @lines.size and form.author(at) is :writer and position < @lines[at].uses.size
+  claim @words == old @words and @lines.size == (old @lines).size
+  claim @lines[at].uses.size == (old @lines)[at].uses.size
+  claim @lines[at].uses[position]
+    == Use { seat: (old @lines)[at].uses[position].seat, meaning, is_corrected: true }
+
+  // The operator can't now pick the sense that the writer meant, while he has another.
+  claim {
+    seat = @lines[at].uses[position].seat
+    not @is_fair(Use { seat, meaning })
+      or every other in 0..@words[seat].senses.size { @is_used(seat, other) }
+  }
+
+  // Nothing else changes.
+  claim @lines[at].text == (old @lines)[at].text
+  claim every other in 0..@lines.size { other == at or @lines[other] == (old @lines)[other] }
+  claim every other in 0..@lines[at].uses.size {
+    other == position or @lines[at].uses[other] == (old @lines)[at].uses[other]
+  }
+
+  edit use = @lines[at].uses[position]
+  use.meaning = meaning
+  use.is_corrected = true
+}
+
 fn Line.has_sense(self, seat: Seat, sense: Size) -> Bool {
-  @uses.has(Use { seat, meaning: :listed(sense) })
+  @uses.any(use => use.seat == seat and use.meaning == :listed(sense))
 }
 
 // The latest line that has a word in this sense. It's always worked out from the lines, so that a

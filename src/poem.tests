@@ -70,3 +70,22 @@ test "once every sense is used, the one that has waited longest comes around" {
 
   expect poem.neglected_senses(0) == [0]
 }
+
+test "a correction uses up the sense that was meant, and frees the one that was guessed" {
+  var poem = blank_poem()
+  poem.write(0)
+  poem.correct(0, 0, :listed(2))
+  expect poem.neglected_senses(0) == [0, 1]
+  poem.correct(0, 0, :own("a surname"))
+  expect poem.neglected_senses(0) == [0, 1, 2]
+}
+
+test "a wrong guess stays used if another line has that sense" {
+  var poem = blank_poem()
+
+  // The third word ends lines 3, 12 and 13, of which the operator has the second.
+  for _ in 0..13 { poem.write(0) }
+
+  poem.correct(12, 0, :own("a surname"))
+  expect poem.unused_senses(2) == [2]
+}
