@@ -1,6 +1,55 @@
 // Just enough English to take a line apart.
 import unicode
 
+pub const articles = word_set("the a an this that these those each every one some no another")
+pub const possessives = word_set("my your his her its our their")
+
+// Words that a verb usually follows.
+pub const verb_leads = word_set("""
+  i you we they he she who to will would shall should can could may might must do does did not never
+  won't can't cannot don't didn't couldn't wouldn't i'll i'd we'll you'll they'll let
+  """)
+
+// Words that an adjective usually follows.
+pub const adjective_leads = word_set("""
+  is are was were am be been so too very as feel feels felt seem seems seemed grow grows grew grown
+  """)
+
+pub const prepositions = word_set("""
+  of in on at by for with from into onto over under through across above below beneath behind beside
+  beyond between against along among around near past toward towards until till upon without inside
+  outside like after before
+  """)
+
+const other_small_words = word_set("""
+  and or but nor yet if then than when where while which what how why because though it me him us
+  them has have had there here all still now just only again up down out off away once always
+  """)
+
+pub fn word_set(text: Str) -> Set<Text> { Set.of(text.words().map(word => copy word)) }
+
+// Whether a word only holds a sentence together, and says nothing of its subject.
+pub fn is_small(word: Str) -> Bool {
+  articles.has(word)
+    or possessives.has(word)
+    or verb_leads.has(word)
+    or adjective_leads.has(word)
+    or prepositions.has(word)
+    or other_small_words.has(word)
+}
+
+// Whether a word is the root itself, or the root with a regular ending.
+pub fn is_form_of(word: Str, root: Str) -> Bool {
+  if root.strip_suffix("e") is some(stem) and word.strip_prefix(stem) is some("ed" | "ing") {
+    return true
+  }
+
+  ending = word.strip_prefix(root) else return false
+  doubled = root.last_bytes(1)
+  ending is "" | "s" | "es" | "'s" | "ed" | "ing"
+    or ending.strip_prefix(doubled) is some("ed" | "ing")
+}
+
 // The words of a line, in lower case and without punctuation. A hyphen separates two words, so
 // "half-light" ends on "light", while an apostrophe doesn't, so "spring's" isn't "spring".
 pub fn words(line: Str) -> List<Text> {
@@ -20,4 +69,10 @@ test "case and punctuation aren't part of a word" {
   expect words("“O Café—half-LIGHT!” ") == ["o", "café", "half", "light"]
   expect words("I said 'spring', not spring’s 2") == ["i", "said", "spring", "not", "spring's", "2"]
   expect words(each("", " ... ", "''")).is_empty()
+}
+
+test "a root is known by its regular endings, and not by its first letters" {
+  expect is_form_of(each("drop", "drops", "dropped", "dropping", "drop's"), "drop")
+  expect is_form_of(each("dances", "danced", "dancing"), "dance")
+  expect not is_form_of(each("card", "carpet", "ca", ""), "car")
 }

@@ -1,7 +1,7 @@
 // The poem so far. Every line gets in through this module, whoever wrote it.
 import ./english
 import ./form { LineIndex, Seat }
-import ./word { Word }
+import ./dictionary { Word }
 
 pub type SixWords = List<Word> where it.size == 6
 

@@ -1,4 +1,4 @@
-import ./word { Sense }
+import ./dictionary { Sense }
 
 // Six words with three senses each, so that the senses soon run out.
 fn blank_poem() -> Poem {

@@ -1,0 +1,77 @@
+// Guesses which sense of an end word a line has, from the words around it.
+import ./english
+import ./form { Seat }
+import ./poem { Meaning, Poem }
+import ./dictionary { Role, Sense, Word }
+
+// A guess is a hunch if nothing in the line sets its sense apart from the others.
+pub data Guess { meaning: Meaning, is_hunch: Bool }
+
+// Guesses the sense of a word in a line that has it. The writer's corrections outrank any cue.
+pub fn in_poem(so_far: Poem, seat: Seat, text: Str) -> Guess {
+  word = so_far.words[seat]
+  for line in reverse so_far.lines {
+    for use in line.uses {
+      if use.is_corrected and use.seat == seat and resembles(text, line.text, word.name) {
+        return Guess { meaning: use.meaning, is_hunch: false }
+      }
+    }
+  }
+
+  from_cues(word, text)
+}
+
+// Whether most of what a line says, apart from its end word, was also in an earlier one.
+fn resembles(text: Str, earlier_text: Str, end_word: Str) -> Bool {
+  said = english.words(text)
+  earlier = english.words(earlier_text)
+  telling = said.filter(word => word != end_word and not english.is_small(word))
+  said == earlier or telling.count(word => earlier.has(word)) * 2 > telling.size
+}
+
+// A tie goes to the sense that's listed first, which is the commonest.
+pub fn from_cues(word: Word, text: Str) -> Guess {
+  said = english.words(text)
+  at = said.find_last_where(each => each == word.name) else panic("the line has the word")
+  scores = word.senses.map(sense => evidence(sense, said, at))
+  best = scores.find_min_by(score => -score) else panic("a word has a sense")
+  Guess { meaning: :listed(best), is_hunch: scores.count(score => score == scores[best]) > 1 }
+}
+
+// How strongly a line suggests this sense for its word at the given position.
+fn evidence(sense: Sense, said: [Text], at: Size) -> Int {
+  var score = 0
+  for position, word in said {
+    if position != at and sense.cues.words().any(cue => english.is_form_of(word, cue)) {
+      score += if (position - at).abs() <= 2 { 4 } else { 3 }
+    }
+  }
+
+  // A longer phrase is less likely to be there by chance.
+  for phrase in sense.phrases.split(',') {
+    lead = english.words(phrase)
+    if not lead.is_empty() and said[..at].last_items(lead.size) == lead { score += 2 * lead.size }
+  }
+
+  if role_after(said[..at]) is some(role) and can_play(sense.role, role) { score += 4 }
+  score
+}
+
+// The part of speech that most likely follows these words.
+fn role_after(before: [Text]) -> Role? {
+  previous = try before.last()
+  if is_determiner(previous) or english.prepositions.has(previous) { return :noun }
+  if english.verb_leads.has(previous) { return :verb }
+  if english.adjective_leads.has(previous) { return :adjective }
+  if previous.ends_with("'s") { return :noun }
+
+  // Compare "the bells ring" with "the brass ring".
+  if previous.ends_with("s") and not previous.ends_with("ss") { return :verb }
+  if before.size >= 2 and is_determiner(before[before.size - 2]) { :noun } else { none }
+}
+
+fn is_determiner(word: Str) -> Bool { english.articles.has(word) or english.possessives.has(word) }
+
+fn can_play(sense: Role, wanted: Role) -> Bool {
+  sense == wanted or (sense is :noun_or_verb and wanted is :noun | :verb)
+}

@@ -1,0 +1,40 @@
+import ./poem { Line, Use }
+import ./stock
+
+// The name of the sense that's guessed for a line's last word.
+fn guessed(text: Str) -> Text {
+  word = stock.find(english.words(text).last() else "") else panic("not a stock word")
+  :listed(sense) = from_cues(word, text).meaning else panic("not a listed sense")
+  word.senses[sense].name
+}
+
+test "the words around an end word give its sense away" {
+  expect guessed("The crocuses are late again this spring") == "season"
+  expect guessed("Grandpa's sofa jabs me with a spring") == "coil"
+  expect guessed("We filled our bottles at the spring") == "water"
+  expect guessed("The kitchen fills with morning light") == "glow"
+  expect guessed("Her suitcase was surprisingly light") == "weight"
+  expect guessed("I tied the dog to a post") == "pole"
+  expect guessed("No letters for me in today's post") == "mail"
+}
+
+test "grammar outweighs a stray cue" {
+  expect guessed("In the garden something is about to spring") == "leap"
+  expect guessed("The lamp is one I cannot light") == "kindle"
+}
+
+test "with nothing to go on, the commonest sense is only a hunch" {
+  expect from_cues(stock.words[0], "O spring") == Guess { meaning: :listed(0), is_hunch: true }
+  expect not from_cues(stock.words[0], "April, and spring").is_hunch
+}
+
+test "a line like one that was corrected is read as the writer said" {
+  var so_far = Poem(List.filled(6, stock.words[0]))
+  text = "April was the name of my pony, Spring"
+  so_far.add(Line { text, uses: [Use { seat: 0, meaning: :listed(0) }] })
+  so_far.correct(0, 0, :own("a name"))
+
+  expect in_poem(so_far, 0, "In April I rode my pony Spring").meaning == :own("a name")
+  expect in_poem(so_far, 0, "April snow melts into spring").meaning == :listed(0)
+  expect in_poem(so_far, 1, text).meaning == :listed(0)
+}
