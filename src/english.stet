@@ -52,8 +52,10 @@ pub fn is_form_of(word: Str, root: Str) -> Bool {
 
 // The words of a line, in lower case and without punctuation. A hyphen separates two words, so
 // "half-light" ends on "light", while an apostrophe doesn't, so "spring's" isn't "spring".
-pub fn words(line: Str) -> List<Text> {
-  plain = unicode.lower(line).replace("’", "'")
+pub fn words(line: Str) -> List<Text> { words_as_written(unicode.lower(line)) }
+
+pub fn words_as_written(line: Str) -> List<Text> {
+  plain = line.replace("’", "'")
   var found = List<Text>()
   for piece in unicode.split_where(plain, c => not is_in_word(c)) {
     word = piece.trim_chars("'")
@@ -61,6 +63,20 @@ pub fn words(line: Str) -> List<Text> {
   }
 
   found
+}
+
+// The parts of a line between its punctuation marks.
+pub fn clauses(line: Str) -> List<Str> {
+  unicode.split_where(line, c => not (is_in_word(c) or c.is_space() or c is '’' | '-'))
+}
+
+pub fn is_capitalized(text: Str) -> Bool {
+  text.char_list().first() is some(c) and unicode.is_upper(c)
+}
+
+pub fn capitalize(text: Str) -> Text {
+  first = unicode.first_graphemes(text, 1)
+  unicode.upper(first) + text[first.size..]
 }
 
 fn is_in_word(c: Char) -> Bool { unicode.is_letter(c) or unicode.is_digit(c) or c == '\'' }
