@@ -12,4 +12,12 @@ pub data Sense {
   cues: Text = "",
   // Phrases that suggest it, separated by commas, each with _ in place of the word at its end.
   phrases: Text = "",
+  // Lines that end on the word in this sense, for each kind of image. The image goes at the *, and
+  // its number chooses between two forms such as is/are.
+  being: Text = "",
+  place: Text = "",
+  thing: Text = "",
+  anything: Text = "",
+  // A noun phrase that ends on the word in this sense, for the envoi.
+  keepsake: Text = "",
 }

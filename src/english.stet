@@ -44,6 +44,10 @@ pub fn is_form_of(word: Str, root: Str) -> Bool {
     return true
   }
 
+  if root.strip_suffix("y") is some(stem) and word.strip_prefix(stem) is some("ies" | "ied") {
+    return true
+  }
+
   ending = word.strip_prefix(root) else return false
   doubled = root.last_bytes(1)
   ending is "" | "s" | "es" | "'s" | "ed" | "ing"
@@ -90,5 +94,6 @@ test "case and punctuation aren't part of a word" {
 test "a root is known by its regular endings, and not by its first letters" {
   expect is_form_of(each("drop", "drops", "dropped", "dropping", "drop's"), "drop")
   expect is_form_of(each("dances", "danced", "dancing"), "dance")
+  expect is_form_of(each("carries", "carried", "carrying"), "carry")
   expect not is_form_of(each("card", "carpet", "ca", ""), "car")
 }

@@ -47,10 +47,12 @@ fn evidence(sense: Sense, said: [Text], at: Size) -> Int {
     }
   }
 
-  // A longer phrase is less likely to be there by chance.
+  // A phrase of small words, such as "in the", is the likelier to be there by chance.
   for phrase in sense.phrases.split(',') {
     lead = english.words(phrase)
-    if not lead.is_empty() and said[..at].last_items(lead.size) == lead { score += 2 * lead.size }
+    if said[..at].last_items(lead.size) == lead {
+      score += lead.sum(word => if english.is_small(word) { 2 } else { 5 })
+    }
   }
 
   if role_after(said[..at]) is some(role) and can_play(sense.role, role) { score += 4 }

@@ -12,7 +12,8 @@ pub type Meaning = listed(Size) | own(Text)
 // One appearance of an end word.
 pub data Use { seat: Seat, meaning: Meaning, is_corrected: Bool = false }
 
-pub data Line { text: Text, uses: List<Use> }
+// `borrowed` is the noun that the operator built his line from.
+pub data Line { text: Text, uses: List<Use>, borrowed: Text? = none }
 
 pub type Misfit = wrong_end(Seat) | missing_middle(Seat)
 
@@ -40,12 +41,14 @@ spec fn fits(words: SixWords, at: LineIndex, said: [Text]) -> Bool {
 
 pub fn Poem.new(take words: SixWords) -> Poem { Poem { words, lines: [] } }
 
+pub fn Poem.word_names(self) -> List<Text> { @words.map(word => word.name) }
+
 pub fn Poem.is_finished(self) -> Bool { @lines.size == form.line_count }
 
 // Adds the next line, or fails and leaves the poem as it was.
 pub fn Poem.add(edit self, take line: Line) {
   require @lines.size < form.line_count
-  require line.uses.map(use => use.seat) == form.seats(@lines.size)
+  proved require line.uses.map(use => use.seat) == form.seats(@lines.size)
   proved require if form.author(@lines.size) is :operator {
     every use in line.uses { @is_fair(use) }
   }

@@ -1,0 +1,123 @@
+// The carousel's operator, who answers each of the writer's lines with one of his own.
+import random { Rng }
+import ./dictionary { Sense }
+import ./english
+import ./form { Seat }
+import ./imagery { Image }
+import ./poem { Line, Poem, Use }
+
+// How many of the writer's lines make up the current imagery. Lines with no image don't count.
+const lines_in_mind = 3
+
+// What he can see from where he stands, for when the poem has no image yet.
+const scenery: List<Image> = [
+  Image { noun: "horse", phrase: "the painted horse", kind: :being },
+  Image { noun: "fairground", phrase: "the fairground", kind: :place },
+  Image { noun: "ticket", phrase: "the paper ticket", kind: :thing },
+  Image { noun: "organ", phrase: "the wheezing organ", kind: :other },
+]
+
+// <1> and <2> stand for the keepsakes of the line's two words.
+const envoi_patterns: List<Text> = [
+  "I leave * <1> and <2>",
+  "for *, <1>; for you, <2>",
+  "remember *, <1>, <2>",
+]
+
+// Adds the operator's line to the poem.
+pub fn take_turn(edit so_far: Poem, edit rng: Rng) {
+  require so_far.lines.size < form.line_count and form.author(so_far.lines.size) is :operator
+  claim so_far.lines.size == (old so_far).lines.size + 1
+  claim so_far.lines[..so_far.lines.size - 1] == (old so_far).lines
+  claim every use in so_far.lines[so_far.lines.size - 1].uses { (old so_far).is_fair(use) }
+
+  at = so_far.lines.size
+  image = pick_image(so_far, edit rng)
+  end_seat = form.end_seat(at)
+  end_sense = pick_sense(so_far, end_seat, edit rng)
+  ending = so_far.words[end_seat].senses[end_sense]
+  var uses = List<Use>(), pattern = ""
+  if form.middle_seat(at) is some(seat) {
+    sense = pick_sense(so_far, seat, edit rng)
+    uses.push(Use { seat, meaning: :listed(sense) })
+    pattern = envoi_pattern(so_far.words[seat].senses[sense], ending, edit rng)
+  } else {
+    pattern = stanza_pattern(ending, image, edit rng)
+  }
+
+  uses.push(Use { seat: end_seat, meaning: :listed(end_sense) })
+  text = in_style_of(so_far.lines[at - 1].text, fill(pattern, image))
+  so_far.add(Line { text, uses, borrowed: image.noun }) catch _ {
+    panic("each of a word's patterns ends on that word")
+  }
+}
+
+fn pick_sense(so_far: Poem, seat: Seat, edit rng: Rng) -> Size {
+  claim so_far.is_fair(Use { seat, meaning: :listed(result) })
+
+  choices = so_far.neglected_senses(seat)
+  choices[rng.below(choices.size)]
+}
+
+// Leans toward the newest image that he hasn't yet borrowed.
+fn pick_image(so_far: Poem, edit rng: Rng) -> Image {
+  var candidates = List<(Int, Image)>()
+  for age, images in current_imagery(so_far) {
+    for image in images {
+      times_borrowed = so_far.lines.count(line => line.borrowed == image.noun)
+      candidates.push((2 * age + 5 * times_borrowed + rng.below(4), image))
+    }
+  }
+
+  (_, image) = candidates.min_by(((staleness, _)) => staleness) else panic("there's always scenery")
+  image
+}
+
+// The images of the writer's latest lines, newest line first.
+fn current_imagery(so_far: Poem) -> List<List<Image>> {
+  end_words = so_far.word_names()
+  var found = List<List<Image>>()
+  for at, line in reverse so_far.lines {
+    if form.author(at) is :operator or found.size == lines_in_mind { continue }
+    images = imagery.in_line(line.text, end_words)
+    if not images.is_empty() { found.push(images) }
+  }
+
+  if found.is_empty() { [scenery] } else { found }
+}
+
+// Usually the line that was made for this kind of image.
+fn stanza_pattern(sense: Sense, image: Image, edit rng: Rng) -> Text {
+  if rng.below(5) == 0 { return sense.anything }
+  match image.kind {
+    :being => sense.being
+    :place => sense.place
+    :thing => sense.thing
+    :other => sense.anything
+  }
+}
+
+fn envoi_pattern(middle: Sense, ending: Sense, edit rng: Rng) -> Text {
+  pattern = envoi_patterns[rng.below(envoi_patterns.size)]
+  pattern.replace("<1>", middle.keepsake).replace("<2>", ending.keepsake)
+}
+
+pub fn fill(pattern: Str, image: Image) -> Text {
+  pattern.words().map(piece => agree(piece, image.is_plural)).join(" ").replace("*", image.phrase)
+}
+
+// Turns "leans/lean," into "leans," or "lean,".
+fn agree(piece: Str, is_plural: Bool) -> Text {
+  (singular, some(plural)) = piece.cut('/') else return piece
+  if is_plural { plural } else if plural.ends_with(",") { "{singular}," } else { singular }
+}
+
+// Leaves off the capital or the period if the writer did.
+fn in_style_of(model: Str, line: Str) -> Text {
+  is_lower_case =
+    english.words_as_written(model).first() is some(first) and not english.is_capitalized(first)
+  is_open_ended = model.bytes.last() is some(last) and last.is_letter()
+  var styled: Text = if is_lower_case { line } else { english.capitalize(line) }
+  if not is_open_ended and not line.ends_with("?") { styled.add(".") }
+  styled
+}
