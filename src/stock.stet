@@ -1,9 +1,12 @@
 // The words that a writer can pick from. Each lists its commonest sense first.
+import ./dictionary { Word }
+import ./stock/bank
+import ./stock/fall
 import ./stock/light
 import ./stock/post
+import ./stock/ring
 import ./stock/spring
-import ./dictionary { Word }
 
-pub const words: List<Word> = [spring.word, light.word, post.word]
+pub const words: List<Word> = [spring.word, light.word, post.word, ring.word, fall.word, bank.word]
 
 pub fn find(name: Str) -> Word? { try words.first_where(word => word.name == name) }
