@@ -1,12 +1,25 @@
 // The words that a writer can pick from. Each lists its commonest sense first.
 import ./dictionary { Word }
 import ./stock/bank
+import ./stock/draw
 import ./stock/fall
 import ./stock/light
+import ./stock/note
+import ./stock/pitch
 import ./stock/post
 import ./stock/ring
 import ./stock/spring
 
-pub const words: List<Word> = [spring.word, light.word, post.word, ring.word, fall.word, bank.word]
+pub const words: List<Word> = [
+  spring.word,
+  light.word,
+  post.word,
+  ring.word,
+  fall.word,
+  bank.word,
+  draw.word,
+  note.word,
+  pitch.word,
+]
 
 pub fn find(name: Str) -> Word? { try words.first_where(word => word.name == name) }
