@@ -6,8 +6,8 @@ pub const possessives = word_set("my your his her its our their")
 
 // Words that a verb usually follows.
 pub const verb_leads = word_set("""
-  i you we they he she who to will would shall should can could may might must do does did not never
-  won't can't cannot don't didn't couldn't wouldn't i'll i'd we'll you'll they'll let
+  i you we they he she it who to will would shall should can could may might must do does did not
+  never won't can't cannot don't didn't couldn't wouldn't i'll i'd we'll you'll they'll let
   """)
 
 // Words that an adjective usually follows.
@@ -22,7 +22,7 @@ pub const prepositions = word_set("""
   """)
 
 const other_small_words = word_set("""
-  and or but nor yet if then than when where while which what how why because though it me him us
+  and or but nor yet if then than when where while which what how why because though me him us
   them has have had there here all still now just only again up down out off away once always
   """)
 

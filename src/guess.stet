@@ -65,7 +65,11 @@ fn role_after(before: [Text]) -> Role? {
   if is_determiner(previous) or english.prepositions.has(previous) { return :noun }
   if english.verb_leads.has(previous) { return :verb }
   if english.adjective_leads.has(previous) { return :adjective }
-  if previous.ends_with("'s") { return :noun }
+
+  // Compare "today's post" with "it's light".
+  if previous.strip_suffix("'s") is some(owner) {
+    return if english.is_small(owner) { none } else { :noun }
+  }
 
   // Compare "the bells ring" with "the brass ring".
   if previous.ends_with("s") and not previous.ends_with("ss") { return :verb }

@@ -1,6 +1,8 @@
 // The words that a writer can pick from. Each lists its commonest sense first.
 import ./dictionary { Word }
 import ./stock/bank
+import ./stock/cast
+import ./stock/charge
 import ./stock/draw
 import ./stock/fall
 import ./stock/light
@@ -9,6 +11,7 @@ import ./stock/pitch
 import ./stock/post
 import ./stock/ring
 import ./stock/spring
+import ./stock/strike
 
 pub const words: List<Word> = [
   spring.word,
@@ -20,6 +23,9 @@ pub const words: List<Word> = [
   draw.word,
   note.word,
   pitch.word,
+  strike.word,
+  cast.word,
+  charge.word,
 ]
 
 pub fn find(name: Str) -> Word? { try words.first_where(word => word.name == name) }
