@@ -1,0 +1,73 @@
+// Lays out the poem and each word's journey.
+import unicode
+import ./english
+import ./form { Seat }
+import ./poem { Meaning, Poem }
+
+// The poem with a blank line between stanzas.
+pub fn verses(so_far: Poem, is_numbered: Bool) -> Text {
+  var rows = List<Text>()
+  for at, line in so_far.lines {
+    if at > 0 and at % form.stanza_size == 0 { rows.push("") }
+    rows.push(if is_numbered { numbered(so_far, at) } else { "    {line.text}" })
+  }
+
+  rows.join("\n")
+}
+
+pub fn numbered(so_far: Poem, at: Size) -> Text {
+  number = "{at + 1}".pad_start(4)
+  "{number}  {so_far.lines[at].text}"
+}
+
+pub fn gloss(so_far: Poem, seat: Seat, meaning: Meaning) -> Text {
+  match meaning {
+    :listed(sense) => so_far.words[seat].senses[sense].gloss
+    :own(words) => words
+  }
+}
+
+pub fn unused_names(so_far: Poem, seat: Seat) -> Text {
+  so_far.unused_senses(seat).map(sense => so_far.words[seat].senses[sense].name).join(", ")
+}
+
+// Each appearance of a word: the line, who wrote it, the words that led up to it, and its sense.
+pub fn journey(so_far: Poem, seat: Seat) -> Text {
+  name = so_far.words[seat].name
+  var stops = List<Text>(), visited = List<Meaning>()
+  for at, line in so_far.lines {
+    use = line.uses.first_where(each => each.seat == seat) else continue
+    number = "{at + 1}".pad_start(4)
+    who = if form.author(at) is :writer { "you" } else { "me " }
+    quote = unicode.pad_end(lead_up(line.text, name), 28)
+    var stop = "{number}  {who}  {quote}  {gloss(so_far, seat, use.meaning)}"
+    if use.is_corrected { stop.add(" (as you told me)") }
+    if visited.has(use.meaning) { stop.add(" (again)") }
+    visited.push_unique(use.meaning)
+    stops.push(stop)
+  }
+
+  if stops.is_empty() { return "{unicode.upper(name)} never got its turn." }
+  var text = "{unicode.upper(name)} rode {stops.size.with_noun("time", "times")}, "
+  text.add("in {visited.size.with_noun("sense", "senses")}:\n{stops.join("\n")}")
+  unused = unused_names(so_far, seat)
+  if not unused.is_empty() { text.add("\n      Left for another ride: {unused}") }
+  text
+}
+
+// A word with the two before it.
+fn lead_up(text: Str, name: Str) -> Text {
+  said = english.words_as_written(text)
+  at = said.find_last_where(word => unicode.lower(word) == name) else panic("the line has the word")
+  quote = said[..at + 1].last_items(3).join(" ")
+  if at < 3 { quote } else { "...{quote}" }
+}
+
+// What the writer takes home.
+pub fn souvenir(so_far: Poem) -> Text {
+  title = so_far.word_names().map(name => english.capitalize(name)).join(", ")
+  var parts: List<Text> = ["    {title}", verses(so_far, is_numbered: false), "THE JOURNEYS"]
+  for seat in 0..6 { parts.push(journey(so_far, seat)) }
+
+  parts.join("\n\n")
+}

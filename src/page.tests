@@ -1,0 +1,53 @@
+import ./poem { Line, Use }
+import ./stock
+
+// The writer always means a word's first sense, and the operator its first neglected one.
+fn poem_of(line_count: Size) -> Poem {
+  var so_far = Poem(stock.words[..6])
+  for at in 0..line_count {
+    seats = form.seats(at)
+    uses = seats.map(seat => Use {
+      seat,
+      meaning: :listed(if at % 2 == 0 { 0 } else { so_far.neglected_senses(seat)[0] }),
+    })
+
+    names = seats.map(seat => so_far.words[seat].name).join(" and ")
+    so_far.add(Line { text: "Line {at + 1} has {names}.", uses })
+  }
+
+  so_far
+}
+
+test "a journey lists every appearance, with corrections and repeats" {
+  var so_far = poem_of(39)
+  so_far.correct(22, 0, :own("a surname"))
+  expect journey(so_far, 0) == """
+    SPRING rode 7 times, in 5 senses:
+       1  you  ...1 has spring               the season after winter
+       8  me   ...8 has spring               a coil of metal
+      16  me   ...16 has spring              water rising from the ground
+      23  you  ...23 has spring              a surname (as you told me)
+      27  you  ...27 has spring              the season after winter (again)
+      36  me   ...36 has spring              to jump suddenly
+      39  you  ...bank and spring            the season after winter (again)
+          Left for another ride: bounce, arise, trap
+    """
+}
+
+test "a word in the middle of the envoi is quoted where it stands" {
+  expect journey(poem_of(39), 5).contains("  39  you  ...39 has bank   ")
+}
+
+test "the poem is set in six stanzas and an envoi" {
+  stanzas =
+    verses(poem_of(39), is_numbered: false).split_text("\n\n").map(each => each.lines().size)
+  expect stanzas == [6, 6, 6, 6, 6, 6, 3]
+  expect verses(poem_of(2), is_numbered: true)
+    == "   1  Line 1 has spring.\n   2  Line 2 has light."
+}
+
+test "an unfinished poem has journeys too" {
+  text = souvenir(poem_of(1))
+  expect text.contains("SPRING rode 1 time, in 1 sense:")
+    and text.contains("BANK never got its turn.")
+}
