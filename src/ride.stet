@@ -1,0 +1,99 @@
+// The conversation in which a poem gets written. It takes a line and returns what to print.
+import random { Rng }
+import unicode
+import ./form
+import ./guess
+import ./operator
+import ./page
+import ./poem { Line, Misfit, Poem, SixWords, Use }
+
+pub type Ride { pub readonly so_far: Poem, rng: Rng, pub readonly is_over: Bool = false }
+
+pub fn Ride.new(take words: SixWords, take rng: Rng) -> Ride { Ride { so_far: Poem(words), rng } }
+
+pub fn Ride.prompt(self) -> Text {
+  at = @so_far.lines.size
+  if at == form.line_count {
+    return "That's the last line! Press Enter to collect your poem."
+  }
+
+  var rows = List<Text>()
+  if at % form.stanza_size == 0 { rows.push(@heading(at)) }
+  names = form.seats(at).map(seat => unicode.upper(@so_far.words[seat].name))
+  rows.push("Line {at + 1} is yours. {demand(names)}")
+  for seat in form.seats(at) {
+    unused = page.unused_names(@so_far, seat)
+    if not unused.is_empty() {
+      rows.push("Unused senses of {@so_far.words[seat].name}: {unused}")
+    }
+  }
+
+  rows.join("\n")
+}
+
+fn demand(names: [Text]) -> Text {
+  if names is [middle, end] { "Use {middle}, and end on {end}." } else { "End on {names[0]}." }
+}
+
+fn Ride.heading(self, at: Size) -> Text {
+  if at == form.envoi_start {
+    return "~ The envoi: three lines to say goodbye, with two words in each ~"
+  }
+
+  var order = List<Text>()
+  for line in at..at + form.stanza_size { order.push(@so_far.words[form.end_seat(line)].name) }
+
+  "~ Stanza {at / form.stanza_size + 1} of 6: {order.join(", ")} ~"
+}
+
+pub fn Ride.hear(edit self, text: Str) -> Text {
+  if @so_far.is_finished() {
+    @is_over = text.is_empty()
+    return if @is_over { "Mind the step." } else { "The poem has all its lines." }
+  }
+
+  if text.is_empty() { return "Take your time. Any plain sentence will do." }
+  if poem.misfit(@so_far.words, @so_far.lines.size, text) is some(reason) {
+    return @explain(reason)
+  }
+
+  var reply = @add_writers_line(text)
+  if not @so_far.is_finished() { reply.add("\n\n{@add_operators_line()}") }
+  reply
+}
+
+fn Ride.explain(self, reason: Misfit) -> Text {
+  match reason {
+    :wrong_end(seat) => "Not quite: the last word has to be exactly \"{@so_far.words[seat].name}\"."
+    :missing_middle(seat) => "Not quite: this line needs \"{@so_far.words[seat].name}\" in it too."
+  }
+}
+
+fn Ride.add_writers_line(edit self, text: Str) -> Text {
+  require @so_far.lines.size < form.line_count and form.author(@so_far.lines.size) is :writer
+
+  at = @so_far.lines.size
+  var uses = List<Use>(), remarks = List<Text>()
+  for seat in form.seats(at) {
+    guessed = guess.in_poem(@so_far, seat, text)
+    uses.push(Use { seat, meaning: guessed.meaning })
+    opening = if guessed.is_hunch { "It's only a hunch, but I" } else { "I" }
+    gloss = page.gloss(@so_far, seat, guessed.meaning)
+    remarks.push("      {opening} take your \"{@so_far.words[seat].name}\" to mean: {gloss}.")
+  }
+
+  @so_far.add(Line { text, uses }) catch _ { panic("the line was found to fit") }
+  remarks.join("\n")
+}
+
+fn Ride.add_operators_line(edit self) -> Text {
+  at = @so_far.lines.size
+  operator.take_turn(edit @so_far, edit @rng)
+  var rows: List<Text> = [page.numbered(@so_far, at)]
+  for use in @so_far.lines[at].uses {
+    gloss = page.gloss(@so_far, use.seat, use.meaning)
+    rows.push("      My \"{@so_far.words[use.seat].name}\" means: {gloss}.")
+  }
+
+  rows.join("\n")
+}
