@@ -112,12 +112,14 @@ fn agree(piece: Str, is_plural: Bool) -> Text {
   if is_plural { plural } else if plural.ends_with(",") { "{singular}," } else { singular }
 }
 
-// Leaves off the capital or the period if the writer did.
+// Leaves off the period if the writer used no punctuation, and the capital if the writer's line
+// had none and its sentence is still open.
 fn in_style_of(model: Str, line: Str) -> Text {
-  is_lower_case =
-    english.words_as_written(model).first() is some(first) and not english.is_capitalized(first)
-  is_open_ended = model.bytes.last() is some(last) and last.is_letter()
-  var styled: Text = if is_lower_case { line } else { english.capitalize(line) }
-  if not is_open_ended and not line.ends_with("?") { styled.add(".") }
+  is_bare = model.bytes.last() is some(last) and last.is_letter()
+  is_sentence_over = model.trim_chars("\"").last_bytes(1) is "." | "!" | "?"
+  has_capital =
+    english.words_as_written(model).first() is some(first) and english.is_capitalized(first)
+  var styled: Text = if has_capital or is_sentence_over { english.capitalize(line) } else { line }
+  if not is_bare and not line.ends_with("?") { styled.add(".") }
   styled
 }

@@ -50,5 +50,7 @@ test "verbs and pronouns agree with the image" {
 test "he follows the writer's capitals and punctuation" {
   expect in_style_of("“Here is spring,”", "the post") == "The post."
   expect in_style_of("here is spring", "the post") == "the post"
+  expect in_style_of("and here is spring.", "the post") == "The post."
+  expect in_style_of("and here is spring,", "the post") == "the post."
   expect in_style_of("Here is spring.", "what post?") == "What post?"
 }
