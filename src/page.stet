@@ -71,3 +71,15 @@ pub fn souvenir(so_far: Poem) -> Text {
 
   parts.join("\n\n")
 }
+
+// Every sense of a word, with the latest line that has used it.
+pub fn senses(so_far: Poem, seat: Seat) -> Text {
+  word = so_far.words[seat]
+  var text = unicode.upper(word.name)
+  for sense, known in word.senses {
+    text.add("\n  {known.name.pad_end(12)}{known.gloss}")
+    if so_far.last_heard(seat, sense) is some(at) { text.add(" (line {at + 1})") }
+  }
+
+  text
+}

@@ -1,22 +1,4 @@
-import ./poem { Line, Use }
-import ./stock
-
-// The writer always means a word's first sense, and the operator its first neglected one.
-fn poem_of(line_count: Size) -> Poem {
-  var so_far = Poem(stock.words[..6])
-  for at in 0..line_count {
-    seats = form.seats(at)
-    uses = seats.map(seat => Use {
-      seat,
-      meaning: :listed(if at % 2 == 0 { 0 } else { so_far.neglected_senses(seat)[0] }),
-    })
-
-    names = seats.map(seat => so_far.words[seat].name).join(" and ")
-    so_far.add(Line { text: "Line {at + 1} has {names}.", uses })
-  }
-
-  so_far
-}
+import ./samples { poem_of }
 
 test "a journey lists every appearance, with corrections and repeats" {
   var so_far = poem_of(39)

@@ -1,6 +1,7 @@
 // The conversation in which a poem gets written. It takes a line and returns what to print.
 import random { Rng }
 import unicode
+import ./correction
 import ./form
 import ./guess
 import ./operator
@@ -14,7 +15,7 @@ pub fn Ride.new(take words: SixWords, take rng: Rng) -> Ride { Ride { so_far: Po
 pub fn Ride.prompt(self) -> Text {
   at = @so_far.lines.size
   if at == form.line_count {
-    return "That's the last line! Press Enter to collect your poem."
+    return "That's the last line! Correct me with /meant, or press Enter for your poem."
   }
 
   var rows = List<Text>()
@@ -47,6 +48,7 @@ fn Ride.heading(self, at: Size) -> Text {
 }
 
 pub fn Ride.hear(edit self, text: Str) -> Text {
+  if text.strip_prefix("/") is some(command) { return @obey(command) }
   if @so_far.is_finished() {
     @is_over = text.is_empty()
     return if @is_over { "Mind the step." } else { "The poem has all its lines." }
@@ -60,6 +62,30 @@ pub fn Ride.hear(edit self, text: Str) -> Text {
   var reply = @add_writers_line(text)
   if not @so_far.is_finished() { reply.add("\n\n{@add_operators_line()}") }
   reply
+}
+
+fn Ride.obey(edit self, command: Str) -> Text {
+  (name, rest) = command.cut(' ')
+  match name.lower_ascii() {
+    "meant" => @correct(rest else "") catch problem { "{problem}" }
+    else => "I don't know /{name}."
+  }
+}
+
+fn Ride.correct(edit self, request: Str) -> Text {
+  match correction.understand(@so_far, request) {
+    :change(spot, meaning) => {
+      @so_far.correct(spot.at, spot.position, meaning)
+      seat = @so_far.lines[spot.at].uses[spot.position].seat
+      gloss = page.gloss(@so_far, seat, meaning)
+      "Thank you. In line {spot.at + 1}, \"{@so_far.words[seat].name}\" means: {gloss}."
+    }
+    :list_senses(spots) => {
+      lists =
+        spots.map(spot => page.senses(@so_far, @so_far.lines[spot.at].uses[spot.position].seat))
+      "{lists.join("\n")}\nFor your own sense, use quotes: /meant \"a racehorse's name\""
+    }
+  }
 }
 
 fn Ride.explain(self, reason: Misfit) -> Text {
@@ -80,6 +106,9 @@ fn Ride.add_writers_line(edit self, text: Str) -> Text {
     opening = if guessed.is_hunch { "It's only a hunch, but I" } else { "I" }
     gloss = page.gloss(@so_far, seat, guessed.meaning)
     remarks.push("      {opening} take your \"{@so_far.words[seat].name}\" to mean: {gloss}.")
+    if at == 0 or guessed.is_hunch {
+      remarks.push("      If not, type /meant and the sense's name, or just /meant for a list.")
+    }
   }
 
   @so_far.add(Line { text, uses }) catch _ { panic("the line was found to fit") }

@@ -1,0 +1,91 @@
+// Works out what the writer means by /meant [LINE] [WORD] [SENSE].
+import unicode
+import ./dictionary { Word }
+import ./english
+import ./form
+import ./poem { Meaning, Poem }
+
+// One end word of one line.
+pub data Spot { at: Size, position: Size }
+
+// With no sense given, the writer is asking which there are for these spots.
+pub type Correction = change(Spot, Meaning) | list_senses(List<Spot>)
+
+pub type Problem =
+  | no_line_yet
+  | not_your_line
+  | word_not_there(Text)
+  | which_word
+  | unknown_sense(Text)
+
+Problem is Shown {
+  fn text(self) -> Text {
+    match self {
+      :no_line_yet => "You haven't written a line yet."
+      :not_your_line => "That isn't one of your lines. /poem shows their numbers."
+      :word_not_there(name) => "I can't find \"{name}\" as your end word there."
+      :which_word => "That line has two of our words, so name one first, as in /meant WORD \"...\""
+      :unknown_sense(name) => """
+        That line has no sense called "{name}". /meant lists the senses of your last
+        line. For one of your own, use quotes: /meant "a racehorse's name"
+        """
+    }
+  }
+}
+
+pub fn understand(so_far: Poem, request: Str) -> Correction {
+  plain = request.replace("“", "\"").replace("”", "\"")
+  (unquoted, quoted) = plain.cut('"')
+  var words = english.words(unquoted)
+  var spots = writers_spots(so_far)
+  if spots.is_empty() { fail Problem.no_line_yet }
+
+  // The number is read with its sign, so that -1 isn't taken for line 1.
+  if unquoted.words().first() is some(first) and first.to_int() is some(number) {
+    _ = words.remove(0)
+    spots.retain(spot => spot.at + 1 == number)
+    if spots.is_empty() { fail Problem.not_your_line }
+  }
+
+  if not words.is_empty() and so_far.word_names().has(words[0]) {
+    name = words.remove(0)
+    spots.retain(spot => word_at(so_far, spot).name == name)
+    if spots.is_empty() { fail Problem.word_not_there(name) }
+  }
+
+  latest = spots[spots.size - 1].at
+  spots.retain(spot => spot.at == latest)
+  if not words.is_empty() { return named_sense(so_far, spots, words.join(" ")) }
+  own_words = unicode.trim((quoted else "").trim_chars("\""))
+  if own_words.is_empty() { return :list_senses(spots) }
+
+  // A listed sense is still that sense if it's put in quotes.
+  named_sense(so_far, spots, unicode.lower(own_words)) catch _ {
+    [spot] = spots else fail Problem.which_word
+    :change(spot, :own(own_words))
+  }
+}
+
+fn named_sense(so_far: Poem, spots: [Spot], name: Str) -> Correction {
+  for spot in spots {
+    for sense, known in word_at(so_far, spot).senses {
+      if known.name == name or known.gloss == name { return :change(spot, :listed(sense)) }
+    }
+  }
+
+  fail Problem.unknown_sense(name)
+}
+
+fn writers_spots(so_far: Poem) -> List<Spot> {
+  var spots = List<Spot>()
+  for at, line in so_far.lines {
+    if form.author(at) is :operator { continue }
+    for position in 0..line.uses.size { spots.push(Spot { at, position }) }
+  }
+
+  spots
+}
+
+fn word_at(so_far: Poem, spot: Spot) -> read Word {
+  so_far.words[so_far.lines[spot.at].uses[spot.position].seat]
+}

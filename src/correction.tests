@@ -1,0 +1,43 @@
+import ./samples { poem_of }
+
+fn change(at: Size, position: Size, meaning: Meaning) -> Correction {
+  :change(Spot { at, position }, meaning)
+}
+
+test "a sense alone corrects the writer's last line" {
+  expect understand(
+    poem_of(4),
+    each("job", "JOB.", "post job", "3 job", "3 post job", "\"Job\"", "a job"),
+  ) == change(2, 0, :listed(3))
+}
+
+test "a number or a word reaches an earlier line" {
+  expect understand(poem_of(24), "1 coil") == change(0, 0, :listed(1))
+  expect understand(poem_of(26), "spring coil") == change(22, 0, :listed(1))
+}
+
+test "quotes give a sense of the writer's own" {
+  expect understand(poem_of(2), each("\"Mr. Spring\"", "“Mr. Spring”", "1 spring \" Mr. Spring"))
+    == change(0, 0, :own("Mr. Spring"))
+}
+
+test "in the envoi, the sense or the word says which of the two is meant" {
+  expect understand(poem_of(39), "shore") == change(38, 0, :listed(1))
+  expect understand(poem_of(39), "coil") == change(38, 1, :listed(1))
+  expect understand(poem_of(39), "bank \"a name\"") == change(38, 0, :own("a name"))
+  expect understand(poem_of(39), "\"a name\"") fails Problem.which_word
+}
+
+test "with no sense, the writer is asking for the list" {
+  expect understand(poem_of(4), each("", "\"\"")) == :list_senses([Spot { at: 2, position: 0 }])
+}
+
+test "a request that makes no sense is refused" {
+  expect understand(poem_of(0), "coil") fails Problem.no_line_yet
+  expect understand(
+    poem_of(4),
+    each("2 glow", "0 coil", "5 drop", "-1 coil"),
+  ) fails Problem.not_your_line
+  expect understand(poem_of(4), "light glow") fails Problem.word_not_there("light")
+  expect understand(poem_of(4), "coil") fails Problem.unknown_sense("coil")
+}

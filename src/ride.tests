@@ -1,0 +1,32 @@
+import ./stock
+
+fn new_ride(seed: Int) -> Ride { Ride(stock.words[..6], random.new(seed)) }
+
+// The words that the writer's next line needs.
+fn Ride.needed(self) -> Text {
+  form.seats(@so_far.lines.size).map(seat => @so_far.words[seat].name).join(" ")
+}
+
+test "after a correction, the operator leaves that sense alone and may use the wrong guess" {
+  var heard = Set<Text>()
+  for seed in 0..60 {
+    var riding = new_ride(seed)
+    expect riding.hear("April, and spring").contains("to mean: the season after winter.")
+    expect riding.hear("/meant coil") == "Thank you. In line 1, \"spring\" means: a coil of metal."
+    for _ in 0..3 { _ = riding.hear(riding.needed()) }
+
+    heard.add(page.gloss(riding.so_far, 0, riding.so_far.lines[7].uses[0].meaning))
+  }
+
+  expect heard.size == 6 and not heard.has("a coil of metal")
+}
+
+test "the last line can still be corrected" {
+  var riding = new_ride(1)
+  for _ in 0..20 { _ = riding.hear(riding.needed()) }
+
+  expect riding.hear("/meant trap").starts_with("Thank you. In line 39")
+  expect riding.hear("one more spring") == "The poem has all its lines." and not riding.is_over
+  _ = riding.hear("")
+  expect riding.is_over
+}

@@ -1,0 +1,21 @@
+// Poems for other modules' tests.
+import ./form
+import ./poem { Line, Poem, Use }
+import ./stock
+
+// The writer always means a word's first sense, and the operator its first neglected one.
+pub fn poem_of(line_count: Size) -> Poem {
+  var so_far = Poem(stock.words[..6])
+  for at in 0..line_count {
+    seats = form.seats(at)
+    uses = seats.map(seat => Use {
+      seat,
+      meaning: :listed(if at % 2 == 0 { 0 } else { so_far.neglected_senses(seat)[0] }),
+    })
+
+    names = seats.map(seat => so_far.words[seat].name).join(" and ")
+    so_far.add(Line { text: "Line {at + 1} has {names}.", uses })
+  }
+
+  so_far
+}
