@@ -36,7 +36,12 @@ fn pick_words(edit input: io.Reader, edit rng: Rng) -> SixWords? {
   loop {
     if picking.six_words() is some(words) { return words }
     line = try ask(edit input, picking.prompt())
-    picking.hear(line, edit rng) catch refusal { say("{refusal} Try that line again.") }
+    if line.lower_ascii() == "/quit" { return none }
+    if line.starts_with("/") {
+      say("Pick your six words first, or type /quit to leave.")
+    } else {
+      picking.hear(line, edit rng) catch refusal { say("{refusal} Try that line again.") }
+    }
   }
 }
 
@@ -55,7 +60,7 @@ fn main() -> u8 {
   picked = pick_words(edit input, edit rng) catch e { return io.report(2, "carousel: {e}") }
   words = picked else return 0
 
-  say("\nHold tight, here we go.")
+  say("\nHold tight! {ride.help}")
   var riding = Ride(words, rng), exit_code: u8 = 0
   go_round(edit input, edit riding) catch e { exit_code = io.report(2, "carousel: {e}") }
 

@@ -54,3 +54,12 @@ test "leaving before the first line prints no poem" with scenarios {
     expect run_command("--seed x").exit_code == 2
   })
 }
+
+test "/quit hands over what has been written, with its corrections" with scenarios {
+  scenarios.run(main, autostart: false, () => {
+    output = play("{six}O spring\n/meant water\n/quit\na post\n")
+    expect final_poem(output).size == 2
+    expect output.contains("water rising from the ground (as you told me)")
+    expect not play("/help\n/quit\n{six}").contains("Stanza 1")
+  })
+}

@@ -61,6 +61,16 @@ pub fn Poem.add(edit self, take line: Line) {
   @lines.push(line)
 }
 
+// Removes the writer's last line, and the operator's answer to it.
+pub fn Poem.take_back(edit self) {
+  require @lines.size > 0
+  claim @words == old @words and @lines == (old @lines)[..@lines.size]
+  claim form.author(@lines.size) is :writer and 1 <= (old @lines).size - @lines.size <= 2
+
+  last = @lines.size - 1
+  @lines.truncate(if form.author(last) is :writer { last } else { last - 1 })
+}
+
 // Records what the writer meant by one end word of one of their lines.
 pub fn Poem.correct(edit self, at: Size, position: Size, meaning: Meaning) {
   require at < @lines.size and form.author(at) is :writer and position < @lines[at].uses.size

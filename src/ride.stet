@@ -2,11 +2,23 @@
 import random { Rng }
 import unicode
 import ./correction
+import ./english
 import ./form
 import ./guess
 import ./operator
 import ./page
 import ./poem { Line, Misfit, Poem, SixWords, Use }
+
+pub const help = """
+  Type a line that ends on the word I ask for, or one of these:
+    /meant SENSE    correct my guess about your last line, as in /meant coil
+    /meant 7 SENSE  the same for line 7, or /meant spring coil for your last "spring"
+    /meant "..."    give a sense of your own, in quotes
+    /senses [WORD]  explain the senses of the word that's coming up, or of another
+    /poem           read the poem so far
+    /undo           take back your last line, and my answer
+    /quit           get off early, with what we've written
+  """
 
 pub type Ride { pub readonly so_far: Poem, rng: Rng, pub readonly is_over: Bool = false }
 
@@ -50,11 +62,13 @@ fn Ride.heading(self, at: Size) -> Text {
 pub fn Ride.hear(edit self, text: Str) -> Text {
   if text.strip_prefix("/") is some(command) { return @obey(command) }
   if @so_far.is_finished() {
-    @is_over = text.is_empty()
-    return if @is_over { "Mind the step." } else { "The poem has all its lines." }
+    return if text.is_empty() { @get_off() } else { "The poem has all its lines." }
   }
 
-  if text.is_empty() { return "Take your time. Any plain sentence will do." }
+  if text.is_empty() {
+    return "Take your time. Any plain sentence will do, and /senses may give you an idea."
+  }
+
   if poem.misfit(@so_far.words, @so_far.lines.size, text) is some(reason) {
     return @explain(reason)
   }
@@ -68,8 +82,41 @@ fn Ride.obey(edit self, command: Str) -> Text {
   (name, rest) = command.cut(' ')
   match name.lower_ascii() {
     "meant" => @correct(rest else "") catch problem { "{problem}" }
-    else => "I don't know /{name}."
+    "senses" => @show_senses(english.words(rest else ""))
+    "poem" => if @so_far.lines.is_empty() {
+      "The page is blank."
+    } else {
+      page.verses(@so_far, is_numbered: true)
+    }
+    "undo" => @undo()
+    "help" => help
+    "quit" => @get_off()
+    else => "I don't know /{name}. Try /help."
   }
+}
+
+fn Ride.get_off(edit self) -> Text {
+  @is_over = true
+  "Mind the step."
+}
+
+fn Ride.undo(edit self) -> Text {
+  if @so_far.lines.is_empty() { return "There's nothing to take back." }
+  @so_far.take_back()
+  "Back we go, to line {@so_far.lines.size + 1}."
+}
+
+fn Ride.show_senses(self, names: [Text]) -> Text {
+  var seats = List<form.Seat>()
+  for name in names {
+    seats.push(@so_far.word_names().find(name) else return "\"{name}\" isn't one of our six.")
+  }
+
+  if seats.is_empty() {
+    seats = if @so_far.is_finished() { [0, 1, 2, 3, 4, 5] } else { form.seats(@so_far.lines.size) }
+  }
+
+  seats.map(seat => page.senses(@so_far, seat)).join("\n")
 }
 
 fn Ride.correct(edit self, request: Str) -> Text {

@@ -30,3 +30,27 @@ test "the last line can still be corrected" {
   _ = riding.hear("")
   expect riding.is_over
 }
+
+test "/undo takes back a turn, with the senses that it used" {
+  var riding = new_ride(1)
+  expect riding.hear("/undo") == "There's nothing to take back."
+  _ = riding.hear("April, and spring")
+  before = riding.so_far
+  _ = riding.hear("a letter in the post")
+  expect riding.hear("/undo") == "Back we go, to line 3."
+  expect riding.so_far == before
+
+  for _ in 1..20 { _ = riding.hear(riding.needed()) }
+
+  expect riding.hear("/undo") == "Back we go, to line 39."
+}
+
+test "/senses explains a word, and /poem numbers the lines" {
+  var riding = new_ride(1)
+  _ = riding.hear("April, and spring")
+  expect riding.hear("/senses").starts_with("POST\n  mail        the mail\n")
+  expect riding.hear("/senses Spring").contains("the season after winter (line 1)\n")
+  expect riding.hear("/senses walrus") == "\"walrus\" isn't one of our six."
+  expect riding.hear("/poem").starts_with("   1  April, and spring\n   2  ")
+  expect riding.hear("/poet") == "I don't know /poet. Try /help."
+}
