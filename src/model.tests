@@ -1,0 +1,116 @@
+// Plays random rides, and checks the rules against a model that reads only what was printed.
+import random
+import ./page
+import ./ride { Ride }
+import ./stock
+
+const scheme = "1 2 3 4 5 6 6 1 5 2 4 3 3 6 4 1 2 5 5 3 2 6 1 4 4 5 1 3 6 2 2 4 6 5 3 1 25 43 61"
+
+type Pick = Int where 0 <= it < 100
+type Move = write(Pick) | correct(Pick, Pick) | own_sense(Pick) | undo | mistype(Text)
+
+// One appearance of a word, in the sense that was last announced for it.
+data Heard { line: Int, word: Text, gloss: Text }
+
+type Model { riding: Ride, names: List<Text>, lines: List<Text> = [], heard: List<Heard> = [] }
+
+fn Model.words_of(self, line: Int) -> List<Text> {
+  scheme.words().list()[line - 1].bytes.map(digit => @names[Int(digit - '1')])
+}
+
+fn glosses(name: Str) -> List<Text> {
+  (stock.find(name) else panic("it's in stock")).senses.map(sense => sense.gloss)
+}
+
+fn between(text: Str, opening: Str, closing: Str) -> Text {
+  (text.cut_text(opening).1 else panic("no {opening} in {text}")).cut_text(closing).0
+}
+
+fn Model.write(edit self, pick: Pick) {
+  if @lines.size == 39 { return }
+  line = @lines.size + 1
+  opening = ["The crows", "My cold kitchen", "A letter", "I cannot", "Your old clock"][pick % 5]
+  text = "{opening} and the {@words_of(line).join(", the ")}."
+  reply = @riding.hear(text) + "\n"
+  @lines.push(text)
+  for word in @words_of(line) {
+    @heard.push(Heard { line, word, gloss: between(reply, "your \"{word}\" to mean: ", ".\n") })
+  }
+
+  if line < 39 { @check_answer(line + 1, reply) }
+}
+
+fn Model.check_answer(edit self, line: Int, reply: Str) {
+  answer = between(reply, " {line}  ", "\n")
+  needed = @words_of(line)
+  bare = answer.trim_chars(ascii_set(".?"))
+  expect bare.ends_with(" {needed[needed.size - 1]}")
+  @lines.push(answer)
+  for word in needed {
+    gloss = between(reply, "My \"{word}\" means: ", ".\n")
+    used = @heard.filter(each => each.word == word).map(each => each.gloss)
+    expect answer.contains(word) and glosses(word).has(gloss)
+    expect not used.has(gloss) or glosses(word).all(each => used.has(each))
+    @heard.push(Heard { line, word, gloss })
+  }
+}
+
+fn Model.correct(edit self, pick: Pick, sense: Pick?) {
+  writers = @heard.filter(each => each.line % 2 == 1)
+  if writers.is_empty() { return }
+  wrong = writers[pick % writers.size]
+  senses = (stock.find(wrong.word) else panic("it's in stock")).senses
+  var typed = "\"my own\"", gloss = "my own"
+  if sense is some(choice) {
+    typed = senses[choice % senses.size].name
+    gloss = senses[choice % senses.size].gloss
+  }
+
+  _ = @riding.hear("/meant {wrong.line} {wrong.word} {typed}")
+  for edit each in @heard {
+    if each == wrong { each.gloss = gloss }
+  }
+}
+
+fn Model.undo(edit self) {
+  _ = @riding.hear("/undo")
+  if @lines.size % 2 == 0 { _ = @lines.pop() }
+  _ = @lines.pop()
+  count = @lines.size
+  @heard.retain(each => each.line <= count)
+}
+
+test "any ride keeps the rotation, the unused senses and the corrections" (
+  seed: Int,
+  moves: List<Move>,
+) {
+  var rng = random.new(seed)
+  words = rng.sample(stock.words, 6)
+  var model = Model { riding: Ride(words, rng), names: words.map(word => word.name) }
+  for move in moves {
+    match move {
+      :write(pick) => model.write(pick)
+      :correct(pick, sense) => model.correct(pick, sense)
+      :own_sense(pick) => model.correct(pick, none)
+      :undo => model.undo()
+      :mistype(text) => for typed in ["{text} oops", "/meant oops {text}", "/senses {text}"] {
+        _ = model.riding.hear(typed)
+      }
+    }
+  }
+
+  // Few lists of moves are long enough to reach the envoi, so every ride goes on to it.
+  while model.lines.size < 39 {
+    model.write(rng.below(100))
+    model.correct(rng.below(100), rng.below(100))
+  }
+
+  expect model.riding.so_far.lines.map(line => line.text) == model.lines
+  for seat, name in model.names {
+    stops = page.journey(model.riding.so_far, seat).lines()[1..8].map(stop => copy stop)
+    for turn, heard in model.heard.filter(each => each.word == name) {
+      expect stops[turn].trim_start().starts_with("{heard.line} ")
+        and stops[turn].contains(heard.gloss)
+    }
+  }
+}
