@@ -84,8 +84,15 @@ fn Clause.is_new_noun(self, at: Size) -> Bool {
     and @word(at - 1) != "her"  // Compare "I saw her run to the gate".
     and not adjectives.has(word)
     and not dull_nouns.has(word)
-    and english.is_small(next)
+    and not word.ends_with("ly")
+    and (english.is_small(next) or @is_verb_after(at))
     and next is not "of" | "and" | "but" | "or" | "yet"
+}
+
+// As in "the tuba wheezed" or "a tuba wheezes". With "the", the second could be a plural noun.
+fn Clause.is_verb_after(self, at: Size) -> Bool {
+  next = @word(at + 1)
+  (next.ends_with("ed") and next.size > 5) or (looks_plural(next) and @word(at - 1) is "a" | "an")
 }
 
 // Whether a word follows "the", "the old", "Anna's" or the like.

@@ -26,6 +26,8 @@ test "a verb isn't taken for a noun" {
 test "a new noun or a name is known by where it stands" {
   expect phrases("an accordion in tune") == ["the accordion"]
   expect phrases("your old harmonica is flat") == ["your old harmonica"]
+  expect phrases(each("the tuba wheezed", "a tuba wheezes")) == ["the tuba"]
+  expect phrases(each("the freshly painted", "the purple heliotropes")).is_empty()
   expect phrases("I wrote to Maria in haste") == ["Maria"]
   expect phrases(each("the shy and gentle", "All Is Said And Done", "the way it was")).is_empty()
 }

@@ -21,6 +21,8 @@ const beings = word_set("""
   butterfly beetle dragonfly bird crow raven gull owl heron hawk sparrow robin wren finch lark swan
   goose duck hen pigeon dove blackbird moon sun star wind rain snow fog mist storm thunder cloud
   frost tide breeze shadow
+  waiter gardener miner butcher tailor student pupil boss player witch giant seagull eagle
+  parrot chicken rooster bull donkey elephant monkey snail crab turtle firefly hound calf
   """)
 
 const places = word_set("""
@@ -43,6 +45,8 @@ const things = word_set("""
   phone telephone camera bicycle bike boat oar net rope anchor ladder hammer axe spade wheel stone
   pebble shell feather nest acorn seed leaf twig branch flower rose daisy tulip lily crocus daffodil
   necklace crown sword flag saddle glass bone
+  cigarette doorbell drawer crayon onion potato tomato melon sandwich biscuit cookie teacup fork pan
+  broom jacket sock slipper handkerchief towel backpack briefcase laptop desk sled skate whistle
   """)
 
 const others = word_set("""
@@ -52,6 +56,7 @@ const others = word_set("""
   hair heart voice breath finger shoulder wing song music dream memory silence grief sorrow
   childhood wedding funeral war dawn dusk twilight sunset sunrise moonlight sunlight darkness night
   winter summer autumn horizon rainbow puddle grave bench
+  morning evening afternoon midnight air earth world fountain waterfall lawn carpet shelf doorway
   """)
 
 // These are often verbs or adjectives, so they count only right after a word such as "the".
