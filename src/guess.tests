@@ -16,6 +16,10 @@ test "the words around an end word give its sense away" {
   expect guessed("Her suitcase was surprisingly light") == "weight"
   expect guessed("I tied the dog to a post") == "pole"
   expect guessed("No letters for me in today's post") == "mail"
+  expect guessed("On my window ledge the pigeons light") == "alight"
+  expect guessed("I heard the doorbell ring") == "chime"
+  expect guessed("The swans are nesting by the bank") == "shore"
+  expect guessed("The singer could not reach the note") == "music"
 }
 
 test "grammar outweighs a stray cue" {

@@ -19,7 +19,7 @@ const scenery: List<Image> = [
 
 // <1> and <2> stand for the keepsakes of the line's two words.
 const envoi_patterns: List<Text> = [
-  "I leave * <1> and <2>",
+  "I leave you *, <1>, and <2>",
   "for *, <1>; for you, <2>",
   "remember *, <1>, <2>",
 ]

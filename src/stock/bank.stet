@@ -23,7 +23,7 @@ pub const word = Word {
       gloss: "the side of a river",
       role: :noun,
       cues: """
-        river stream water reed willow mud muddy fish heron otter boat swim swam grassy canal
+        river stream water reed willow mud muddy fish heron swan otter boat swim swam grassy canal
         creek current ferry row duck
         """,
       phrases: "far _, other _, opposite _, along the _, on the _, river _",

@@ -85,7 +85,7 @@ pub const word = Word {
         traffic red green amber car bus truck taxi brake stop corner street junction drive drove
         engine idle cross
         """,
-      phrases: "red _, green _, at the _, traffic _, ran the _",
+      phrases: "red _, green _, at the _, waiting for the _, traffic _, ran the _",
       being: "* waits/wait with the buses at the light",
       place: "the last bus to * has run the light",
       thing: "* beside me, I brake for the light",
@@ -97,8 +97,8 @@ pub const word = Word {
       gloss: "to land and settle",
       role: :verb,
       cues: """
-        bird sparrow crow finch wren butterfly moth bee dragonfly wing branch twig perch settle
-        land flutter
+        bird pigeon dove gull robin sparrow crow finch wren butterfly moth bee dragonfly wing
+        branch twig perch settle land flutter
         """,
       phrases: "place to _, nowhere to _, somewhere to _",
       being: "near *, the tired sparrows light",

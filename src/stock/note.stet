@@ -23,8 +23,8 @@ pub const word = Word {
       gloss: "a musical sound",
       role: :noun,
       cues: """
-        sing sang sung song piano violin fiddle flute trumpet choir hum play tune melody chord
-        high low bird blackbird hold held organ
+        sing singer sang sung song piano violin fiddle flute trumpet choir hum play tune melody
+        chord high low bird blackbird hold held organ
         """,
       phrases: "high _, wrong _, single _, last _",
       being: "* sings/sing out and holds/hold a single note",

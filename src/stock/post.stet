@@ -24,7 +24,7 @@ pub const word = Word {
       role: :noun,
       cues: """
         fence gate wood wooden lamp lean tie tied nail wire rope hitch tether rot rotten perch
-        crow hawk oak iron sign field hammer carve
+        crow hawk gull seagull dog oak iron sign field hammer carve
         """,
       phrases: "against a _, against the _, on a _, to a _, fence _, lamp _, deaf as a _, as a _",
       being: "* leans/lean, dozing, on a wooden post",
@@ -68,8 +68,8 @@ pub const word = Word {
       gloss: "a message put online",
       role: :noun_or_verb,
       cues: """
-        online blog phone screen scroll click unliked comment share delete photo selfie feed
-        follower internet viral type tag thread
+        online blog angry viral phone screen scroll click unliked comment share delete photo
+        selfie feed follower internet type tag thread
         """,
       phrases: "latest _, blog _, my last _",
       being: "* scrolls/scroll past my brave, unanswered post",

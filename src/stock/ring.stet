@@ -8,8 +8,8 @@ pub const word = Word {
       gloss: "a band for the finger",
       role: :noun,
       cues: """
-        finger hand gold golden silver diamond wedding bride marry wed wear wore worn pawn vow
-        engagement jewel promise widow knuckle
+        finger knelt kneel propose hand gold golden silver diamond wedding bride marry wed wear
+        wore worn pawn vow engagement jewel promise widow knuckle
         """,
       phrases: "her _, his _, my _, your _, wedding _",
       being: "* still wears/wear a thin gold wedding ring",
@@ -23,10 +23,10 @@ pub const word = Word {
       gloss: "to sound like a bell",
       role: :verb,
       cues: """
-        bell church steeple tower chime toll ear echo hear sound loud hammer anvil noon sunday
-        laughter clang alarm
+        bell doorbell kettle church steeple tower chime toll ear echo hear sound loud hammer anvil
+        noon sunday laughter clang alarm
         """,
-      phrases: "bells _, ears _",
+      phrases: "bells _, ears _, doorbell _",
       being: "* looks/look up as all the church bells ring",
       place: "across * the bells of evening ring",
       thing: "I tap * and hear it/them chime and ring",

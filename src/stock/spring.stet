@@ -100,7 +100,7 @@ pub const word = Word {
       cues: "trap mousetrap snare surprise ambush trick bait mouse news secret plot catch",
       phrases: "trap to _, traps _, mousetrap _, surprise to _",
       being: "* has/have one more surprise to spring",
-      place: "all through * the baited traps will spring",
+      place: "all round * the baited traps will spring",
       thing: "I touch *, and hear the mousetrap spring",
       anything: "with * for bait, the trap is set to spring",
       keepsake: "one last surprise to spring",
