@@ -56,7 +56,7 @@ pub fn is_form_of(word: Str, root: Str) -> Bool {
 
 // The words of a line, in lower case and without punctuation. A hyphen separates two words, so
 // "half-light" ends on "light", while an apostrophe doesn't, so "spring's" isn't "spring".
-pub fn words(line: Str) -> List<Text> { words_as_written(unicode.lower(line)) }
+pub fn words(line: Str) -> List<Text> { words_as_written(line).map(word => unicode.lower(word)) }
 
 pub fn words_as_written(line: Str) -> List<Text> {
   plain = line.replace("’", "'")
@@ -83,7 +83,16 @@ pub fn capitalize(text: Str) -> Text {
   unicode.upper(first) + text[first.size..]
 }
 
-fn is_in_word(c: Char) -> Bool { unicode.is_letter(c) or unicode.is_digit(c) or c == '\'' }
+fn is_in_word(c: Char) -> Bool {
+  unicode.is_letter(c) or unicode.is_digit(c) or is_accent(c) or c == '\''
+}
+
+fn is_accent(c: Char) -> Bool { unicode.category(c) is :nonspacing_mark | :spacing_mark }
+
+test "an accent doesn't split a word, even one that lower case brings out" {
+  expect words(each("İspring", "e\u{301}spring")).size == 1
+  expect words("spring\u{301}") != ["spring"]
+}
 
 test "case and punctuation aren't part of a word" {
   expect words("“O Café—half-LIGHT!” ") == ["o", "café", "half", "light"]
