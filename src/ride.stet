@@ -88,6 +88,7 @@ fn Ride.obey(edit self, command: Str) -> Text {
     } else {
       page.verses(@so_far, is_numbered: true)
     }
+    "undo" | "quit" if rest is not none => "Type /{name} by itself."
     "undo" => @undo()
     "help" => help
     "quit" => @get_off()

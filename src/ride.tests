@@ -36,6 +36,8 @@ test "/undo takes back a turn, with the senses that it used" {
   expect riding.hear("/undo") == "There's nothing to take back."
   _ = riding.hear("April, and spring")
   before = riding.so_far
+  expect riding.hear("/undo 3") == "Type /undo by itself."
+  expect riding.hear("/quit now") == "Type /quit by itself." and not riding.is_over
   _ = riding.hear("a letter in the post")
   expect riding.hear("/undo") == "Back we go, to line 3."
   expect riding.so_far == before
