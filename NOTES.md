@@ -15,3 +15,19 @@
 4. The operator builds his line from an image in my lines, whenever he has found one.
 5. My lines stay as I wrote them, and nothing that I mistype costs me the poem.
 6. The finished poem comes with each word's journey, which shows the senses as I corrected them.
+
+## Other rules
+- The writer has the odd lines, and so the first and the last.
+- Capitals and punctuation around an end word don't matter. A hyphen separates words, so
+  "half-light" ends on "light".
+- Only a line's end words count as uses. If a line has one twice, the later counts.
+- If every sense of a word has been used, the operator takes the one that has waited longest.
+- The writer may repeat a sense, and the journey marks it "(again)".
+- Only the writer's lines can be corrected. A sense in the writer's own words uses up none of the
+  listed ones.
+- A line that mostly repeats a corrected one is guessed to have the corrected sense.
+- The current imagery is that of the writer's last three lines that had any. Until there's some, the
+  operator uses what's around the carousel. He never borrows one of the six words as an image.
+- He follows the writer in leaving off capitals and periods.
+- A line with control characters, or that isn't UTF-8, is asked for again. A tab becomes a space.
+- The exit code is 0 however early the writer leaves, and 2 for a bad option or unreadable input.
