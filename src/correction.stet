@@ -16,6 +16,7 @@ pub type Problem =
   | not_your_line
   | word_not_there(Text)
   | which_word
+  | open_quote
   | unknown_sense(Text)
 
 Problem is Shown {
@@ -25,6 +26,7 @@ Problem is Shown {
       :not_your_line => "That isn't one of your lines. /poem shows their numbers."
       :word_not_there(name) => "I can't find \"{name}\" as your end word there."
       :which_word => "That line has two of our words, so name one first, as in /meant WORD \"...\""
+      :open_quote => "A sense of your own has to end the line, with a closing quote."
       :unknown_sense(name) => """
         That line has no sense called "{name}". /meant lists the senses of your last
         line. For one of your own, use quotes: /meant "a racehorse's name"
@@ -56,7 +58,8 @@ pub fn understand(so_far: Poem, request: Str) -> Correction {
   latest = spots[spots.size - 1].at
   spots.retain(spot => spot.at == latest)
   if not words.is_empty() { return named_sense(so_far, spots, words.join(" ")) }
-  own_words = unicode.trim((quoted else "").trim_chars("\""))
+  rest = quoted else return :list_senses(spots)
+  own_words = unicode.trim(rest.strip_suffix("\"") else fail Problem.open_quote)
   if own_words.is_empty() { return :list_senses(spots) }
 
   // A listed sense is still that sense if it's put in quotes.

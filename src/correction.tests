@@ -17,7 +17,7 @@ test "a number or a word reaches an earlier line" {
 }
 
 test "quotes give a sense of the writer's own" {
-  expect understand(poem_of(2), each("\"Mr. Spring\"", "“Mr. Spring”", "1 spring \" Mr. Spring"))
+  expect understand(poem_of(2), each("\"Mr. Spring\"", "“Mr. Spring”", "1 spring \" Mr. Spring \""))
     == change(0, 0, :own("Mr. Spring"))
 }
 
@@ -39,5 +39,6 @@ test "a request that makes no sense is refused" {
     each("2 glow", "0 coil", "5 drop", "-1 coil"),
   ) fails Problem.not_your_line
   expect understand(poem_of(4), "light glow") fails Problem.word_not_there("light")
+  expect understand(poem_of(4), each("\" oops", "\"a name\" oops")) fails Problem.open_quote
   expect understand(poem_of(4), "coil") fails Problem.unknown_sense("coil")
 }
