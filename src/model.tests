@@ -1,5 +1,6 @@
 // Plays random rides, and checks the rules against a model that reads only what was printed.
 import random
+import ./dictionary { Sense }
 import ./page
 import ./ride { Ride }
 import ./stock
@@ -18,8 +19,43 @@ fn Model.words_of(self, line: Int) -> List<Text> {
   scheme.words().list()[line - 1].bytes.map(digit => @names[Int(digit - '1')])
 }
 
-fn glosses(name: Str) -> List<Text> {
-  (stock.find(name) else panic("it's in stock")).senses.map(sense => sense.gloss)
+fn senses_of(name: Str) -> List<Sense> { (stock.find(name) else panic("it's in stock")).senses }
+
+// The image in a line that follows one of these patterns, or none if it follows none of them.
+fn image_in(line: Str, patterns: [Text]) -> Text? {
+  for pattern in patterns {
+    for is_plural in [false, true] {
+      (start, end) = inflect(pattern, is_plural).lower_ascii().cut('*')
+      if line.lower_ascii().strip_prefix(start) is some(rest)
+          and rest.trim_suffix(".").strip_suffix(end else "") is some(image) {
+        return image
+      }
+    }
+  }
+
+  none
+}
+
+// Keeps one of each pair of forms, such as "leans/lean".
+fn inflect(pattern: Str, is_plural: Bool) -> Text {
+  pattern.split(' ')
+    .map(piece => {
+      (one, some(many)) = piece.cut('/') else return copy piece
+      if is_plural { copy many } else { one + many[many.trim_chars(ascii_set(",;:?")).size..] }
+    })
+    .join(" ")
+}
+
+// All the ways in which the operator can say these senses in one line.
+fn patterns_for(senses: [Sense]) -> List<Text> {
+  [middle, end] =
+    senses else return [senses[0].being, senses[0].place, senses[0].thing, senses[0].anything]
+
+  [
+    "I leave you *, {middle.keepsake}, and {end.keepsake}",
+    "for *, {middle.keepsake}; for you, {end.keepsake}",
+    "remember *, {middle.keepsake}, {end.keepsake}",
+  ]
 }
 
 fn between(text: Str, opening: Str, closing: Str) -> Text {
@@ -46,20 +82,25 @@ fn Model.check_answer(edit self, line: Int, reply: Str) {
   bare = answer.trim_chars(ascii_set(".?"))
   expect bare.ends_with(" {needed[needed.size - 1]}")
   @lines.push(answer)
+  var announced = List<Sense>()
   for word in needed {
     gloss = between(reply, "My \"{word}\" means: ", ".\n")
     used = @heard.filter(each => each.word == word).map(each => each.gloss)
-    expect answer.contains(word) and glosses(word).has(gloss)
-    expect not used.has(gloss) or glosses(word).all(each => used.has(each))
+    expect answer.contains(word)
+    announced.push(senses_of(word).first_where(sense => sense.gloss == gloss) else panic("{gloss}"))
+    expect not used.has(gloss) or senses_of(word).all(sense => used.has(sense.gloss))
     @heard.push(Heard { line, word, gloss })
   }
+
+  // His words say the senses that he announced.
+  expect image_in(answer, patterns_for(announced)) is not none
 }
 
 fn Model.correct(edit self, pick: Pick, sense: Pick?) {
   writers = @heard.filter(each => each.line % 2 == 1)
   if writers.is_empty() { return }
   wrong = writers[pick % writers.size]
-  senses = (stock.find(wrong.word) else panic("it's in stock")).senses
+  senses = senses_of(wrong.word)
   var typed = "\"my own\"", gloss = "my own"
   if sense is some(choice) {
     typed = senses[choice % senses.size].name

@@ -59,3 +59,13 @@ test "the operator would take each of his own sayings in the sense that he meant
 
   expect misread.join("\n") == ""
 }
+
+test "no two senses of a word share a gloss or a saying, so neither can pass for the other" {
+  word = each(words)
+  for at, sense in word.senses {
+    for other in word.senses[..at] {
+      expect sense.gloss != other.gloss
+      expect not sayings(sense).any(saying => sayings(other).has(saying))
+    }
+  }
+}
