@@ -62,12 +62,51 @@ fn between(text: Str, opening: Str, closing: Str) -> Text {
   (text.cut_text(opening).1 else panic("no {opening} in {text}")).cut_text(closing).0
 }
 
+// The names of a word's senses that no line has, as they were last announced or corrected.
+fn Model.unused(self, word: Str) -> List<Text> {
+  senses_of(word)
+    .filter(sense => not @heard.any(each => each.word == word and each.gloss == sense.gloss))
+    .map(sense => sense.name)
+}
+
+fn Model.prompt(self) -> Text {
+  line = @lines.size + 1
+  if line == 40 {
+    return "That's the last line! Correct me with /meant, or press Enter for your poem."
+  }
+
+  var text = ""
+  if line == 37 {
+    text.add("~ The envoi: three lines to say goodbye, with two words in each ~\n")
+  } else if line % 6 == 1 {
+    order = List.filled_by(6, row => @words_of(line + row)[0])
+    text.add("~ Stanza {(line + 5) / 6} of 6: {order.join(", ")} ~\n")
+  }
+
+  loud = @words_of(line).map(word => word.upper_ascii())
+  text.add("Line {line} is yours. ")
+  text.add(if line < 37 { "End on {loud[0]}." } else { "Use {loud[0]}, and end on {loud[1]}." })
+
+  // A word has seven senses and seven turns, so one is always left.
+  for word in @words_of(line) {
+    text.add("\nUnused senses of {word}: {@unused(word).join(", ")}")
+  }
+
+  text
+}
+
+// Every line is typed through here, so the prompt is checked in every state that a ride reaches.
+fn Model.type_in(edit self, text: Str) -> Text {
+  expect @riding.prompt() == @prompt()
+  @riding.hear(text)
+}
+
 fn Model.write(edit self, pick: Pick) {
   if @lines.size == 39 { return }
   line = @lines.size + 1
   opening = ["The crows", "My cold kitchen", "A letter", "I cannot", "Your old clock"][pick % 5]
   text = "{opening} and the {@words_of(line).join(", the ")}."
-  reply = @riding.hear(text) + "\n"
+  reply = @type_in(text) + "\n"
   @lines.push(text)
   for word in @words_of(line) {
     @heard.push(Heard { line, word, gloss: between(reply, "your \"{word}\" to mean: ", ".\n") })
@@ -107,14 +146,14 @@ fn Model.correct(edit self, pick: Pick, sense: Pick?) {
     gloss = senses[choice % senses.size].gloss
   }
 
-  _ = @riding.hear("/meant {wrong.line} {wrong.word} {typed}")
+  _ = @type_in("/meant {wrong.line} {wrong.word} {typed}")
   for edit each in @heard {
     if each == wrong { each.gloss = gloss }
   }
 }
 
 fn Model.undo(edit self) {
-  _ = @riding.hear("/undo")
+  _ = @type_in("/undo")
   if @lines.size % 2 == 0 { _ = @lines.pop() }
   _ = @lines.pop()
   count = @lines.size
@@ -135,7 +174,7 @@ test "any ride keeps the rotation, the unused senses and the corrections" (
       :own_sense(pick) => model.correct(pick, none)
       :undo => model.undo()
       :mistype(text) => for typed in ["{text} oops", "/meant oops {text}", "/senses {text}"] {
-        _ = model.riding.hear(typed)
+        _ = model.type_in(typed)
       }
     }
   }

@@ -56,3 +56,25 @@ test "/senses explains a word, and /poem numbers the lines" {
   expect riding.hear("/poem").starts_with("   1  April, and spring\n   2  ")
   expect riding.hear("/poet") == "I don't know /poet. Try /help."
 }
+
+test "the prompt names the stanza's order, the line's words and their unused senses" {
+  var riding = new_ride(1)
+  for _ in 0..3 { _ = riding.hear(riding.needed()) }
+
+  expect riding.prompt().starts_with("""
+    ~ Stanza 2 of 6: bank, spring, fall, light, ring, post ~
+    Line 7 is yours. End on BANK.
+    Unused senses of bank:
+    """)
+  for _ in 3..19 { _ = riding.hear(riding.needed()) }
+
+  expect riding.prompt().starts_with("Line 39 is yours. Use BANK, and end on SPRING.\n")
+}
+
+test "a line that's refused is told which word it lacks" {
+  var riding = new_ride(1)
+  for _ in 0..18 { _ = riding.hear(riding.needed()) }
+
+  expect riding.hear("the fall of light") == "Not quite: the last word has to be exactly \"fall\"."
+  expect riding.hear("only the fall") == "Not quite: this line needs \"light\" in it too."
+}
