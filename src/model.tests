@@ -1,17 +1,29 @@
 // Plays random rides, and checks the rules against a model that reads only what was printed.
 import random
-import ./dictionary { Sense }
+import ./dictionary { Sense, Word }
+import ./guess
 import ./page
 import ./ride { Ride }
 import ./stock
 
 const scheme = "1 2 3 4 5 6 6 1 5 2 4 3 3 6 4 1 2 5 5 3 2 6 1 4 4 5 1 3 6 2 2 4 6 5 3 1 25 43 61"
 
+// How the writer's lines begin. Some share most of their words, and some exactly half.
+const openings: List<Text> = [
+  "The crows",
+  "My cold kitchen",
+  "My cold kitchen window",
+  "Your old kitchen",
+  "A letter",
+  "I cannot",
+  "Your old clock",
+]
+
 type Pick = Int where 0 <= it < 100
 type Move = write(Pick) | correct(Pick, Pick) | own_sense(Pick) | undo | mistype(Text)
 
 // One appearance of a word, in the sense that was last announced for it.
-data Heard { line: Int, word: Text, gloss: Text }
+data Heard { line: Int, word: Text, gloss: Text, is_corrected: Bool = false }
 
 type Model { riding: Ride, names: List<Text>, lines: List<Text> = [], heard: List<Heard> = [] }
 
@@ -19,7 +31,8 @@ fn Model.words_of(self, line: Int) -> List<Text> {
   scheme.words().list()[line - 1].bytes.map(digit => @names[Int(digit - '1')])
 }
 
-fn senses_of(name: Str) -> List<Sense> { (stock.find(name) else panic("it's in stock")).senses }
+fn stock_word(name: Str) -> Word { stock.find(name) else panic("it's in stock") }
+fn senses_of(name: Str) -> List<Sense> { stock_word(name).senses }
 
 // The image in a line that follows one of these patterns, or none if it follows none of them.
 fn image_in(line: Str, patterns: [Text]) -> Text? {
@@ -95,6 +108,28 @@ fn Model.prompt(self) -> Text {
   text
 }
 
+fn plain_words(line: Str) -> List<Text> {
+  line.lower_ascii().words().map(word => copy word.trim_chars(ascii_set(",.;:?!")))
+}
+
+fn mostly_repeats(line: Str, earlier: Str, end_word: Str) -> Bool {
+  ignored = plain_words("{end_word} a and cannot i in my the your")
+  telling = plain_words(line).filter(word => not ignored.has(word))
+  repeated = telling.count(word => plain_words(earlier).has(word))
+  line == earlier or repeated > telling.size - repeated
+}
+
+// The gloss that he should guess. The cues aren't modeled, since guess.tests has their examples.
+fn Model.guess(self, word: Str, text: Str) -> Text {
+  taught = @heard.last_where(each => {
+    each.is_corrected and each.word == word and mostly_repeats(text, @lines[each.line - 1], word)
+  })
+
+  if taught is some(each) { return each.gloss }
+  :listed(sense) = guess.from_cues(stock_word(word), text).meaning else panic("cues give no other")
+  senses_of(word)[sense].gloss
+}
+
 // Every line is typed through here, so the prompt is checked in every state that a ride reaches.
 fn Model.type_in(edit self, text: Str) -> Text {
   expect @riding.prompt() == @prompt()
@@ -104,12 +139,14 @@ fn Model.type_in(edit self, text: Str) -> Text {
 fn Model.write(edit self, pick: Pick) {
   if @lines.size == 39 { return }
   line = @lines.size + 1
-  opening = ["The crows", "My cold kitchen", "A letter", "I cannot", "Your old clock"][pick % 5]
+  opening = openings[pick % openings.size]
   text = "{opening} and the {@words_of(line).join(", the ")}."
   reply = @type_in(text) + "\n"
   @lines.push(text)
   for word in @words_of(line) {
-    @heard.push(Heard { line, word, gloss: between(reply, "your \"{word}\" to mean: ", ".\n") })
+    gloss = between(reply, "your \"{word}\" to mean: ", ".\n")
+    expect gloss == @guess(word, text)
+    @heard.push(Heard { line, word, gloss })
   }
 
   if line < 39 { @check_answer(line + 1, reply) }
@@ -148,7 +185,7 @@ fn Model.correct(edit self, pick: Pick, sense: Pick?) {
 
   _ = @type_in("/meant {wrong.line} {wrong.word} {typed}")
   for edit each in @heard {
-    if each == wrong { each.gloss = gloss }
+    if each == wrong { each = Heard { ..wrong, gloss, is_corrected: true } }
   }
 }
 

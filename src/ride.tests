@@ -78,3 +78,25 @@ test "a line that's refused is told which word it lacks" {
   expect riding.hear("the fall of light") == "Not quite: the last word has to be exactly \"fall\"."
   expect riding.hear("only the fall") == "Not quite: this line needs \"light\" in it too."
 }
+
+// Writes the first 22 lines, and returns the ride at the writer's second "spring".
+fn back_at_spring(first_line: Str, correction: Str) -> Ride {
+  var riding = new_ride(1)
+  _ = riding.hear(first_line)
+  _ = riding.hear(correction)
+  for _ in 1..11 { _ = riding.hear(riding.needed()) }
+
+  riding
+}
+
+test "a line that mostly repeats a corrected one is taken in the corrected sense" {
+  (correction, gloss) = each(("/meant coil", "a coil of metal"), ("/meant \"a pony\"", "a pony"))
+  var riding = back_at_spring("In April I rode my Spring", correction)
+  expect riding.hear("I rode all April, on dear Spring")
+    .starts_with("      I take your \"spring\" to mean: {gloss}.\n\n")
+}
+
+test "a line that's only half the same is guessed afresh" {
+  var riding = back_at_spring("In April I rode my Spring", "/meant coil")
+  expect riding.hear("April snow, and spring").contains("to mean: the season after winter.")
+}
