@@ -8,16 +8,23 @@ import ./stock
 
 const scheme = "1 2 3 4 5 6 6 1 5 2 4 3 3 6 4 1 2 5 5 3 2 6 1 4 4 5 1 3 6 2 2 4 6 5 3 1 25 43 61"
 
-// How the writer's lines begin. Some share most of their words, and some exactly half.
-const openings: List<Text> = [
-  "The crows",
-  "My cold kitchen",
-  "My cold kitchen window",
-  "Your old kitchen",
-  "A letter",
-  "I cannot",
-  "Your old clock",
-]
+// How the writer's lines begin, with the images in each. Some share most of their words, and some
+// exactly half. One of the six words goes at the #, where any other word would be part of an image.
+table Opening  | text: Str                | images: Str {
+  crows        | "The crows"              | "the crows"
+  kitchen      | "My cold kitchen"        | "my cold kitchen"
+  window       | "My cold kitchen window" | "the window"
+  old_kitchen  | "Your old kitchen"       | "your old kitchen"
+  letter       | "A letter"               | "the letter"
+  cannot       | "I cannot"               | ""
+  clock        | "Your old clock"         | "your old clock"
+  two_images   | "A fox in the orchard"   | "the fox,the orchard"
+  as_noun      | "The # in my barn"       | "my barn"
+  as_plural    | "The #s in"              | ""
+  as_adjective | "A # lamp"               | "the lamp"
+}
+
+const scenery = "the painted horse,the fairground,the paper ticket,the wheezing organ"
 
 type Pick = Int where 0 <= it < 100
 type Move = write(Pick) | correct(Pick, Pick) | own_sense(Pick) | undo | mistype(Text)
@@ -25,7 +32,13 @@ type Move = write(Pick) | correct(Pick, Pick) | own_sense(Pick) | undo | mistype
 // One appearance of a word, in the sense that was last announced for it.
 data Heard { line: Int, word: Text, gloss: Text, is_corrected: Bool = false }
 
-type Model { riding: Ride, names: List<Text>, lines: List<Text> = [], heard: List<Heard> = [] }
+type Model {
+  riding: Ride,
+  names: List<Text>,
+  lines: List<Text> = [],
+  heard: List<Heard> = [],
+  openings: List<Opening> = [],
+}
 
 fn Model.words_of(self, line: Int) -> List<Text> {
   scheme.words().list()[line - 1].bytes.map(digit => @names[Int(digit - '1')])
@@ -139,10 +152,12 @@ fn Model.type_in(edit self, text: Str) -> Text {
 fn Model.write(edit self, pick: Pick) {
   if @lines.size == 39 { return }
   line = @lines.size + 1
-  opening = openings[pick % openings.size]
-  text = "{opening} and the {@words_of(line).join(", the ")}."
+  opening = Opening.all[pick % Opening.all.size]
+  start = opening.text.replace("#", @names[pick % 6])
+  text = "{start} and the {@words_of(line).join(", the ")}."
   reply = @type_in(text) + "\n"
   @lines.push(text)
+  @openings.push(opening)
   for word in @words_of(line) {
     gloss = between(reply, "your \"{word}\" to mean: ", ".\n")
     expect gloss == @guess(word, text)
@@ -168,8 +183,15 @@ fn Model.check_answer(edit self, line: Int, reply: Str) {
     @heard.push(Heard { line, word, gloss })
   }
 
-  // His words say the senses that he announced.
-  expect image_in(answer, patterns_for(announced)) is not none
+  // His words say the senses that he announced, around a current image.
+  expect image_in(answer, patterns_for(announced)) is some(image) and @current_images().has(image)
+  expect plain_words(answer).filter(word => @names.has(word)) == needed
+}
+
+fn Model.current_images(self) -> List<Text> {
+  recent = @openings.map(opening => opening.images).filter(images => images != "")
+  listed = if recent.is_empty() { copy scenery } else { recent.last_items(3).join(",") }
+  listed.split(',').map(image => copy image)
 }
 
 fn Model.correct(edit self, pick: Pick, sense: Pick?) {
@@ -193,14 +215,12 @@ fn Model.undo(edit self) {
   _ = @type_in("/undo")
   if @lines.size % 2 == 0 { _ = @lines.pop() }
   _ = @lines.pop()
+  _ = @openings.pop()
   count = @lines.size
   @heard.retain(each => each.line <= count)
 }
 
-test "any ride keeps the rotation, the unused senses and the corrections" (
-  seed: Int,
-  moves: List<Move>,
-) {
+test "any ride agrees with a model of the rules" (seed: Int, moves: List<Move>) {
   var rng = random.new(seed)
   words = rng.sample(stock.words, 6)
   var model = Model { riding: Ride(words, rng), names: words.map(word => word.name) }

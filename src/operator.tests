@@ -54,3 +54,40 @@ test "he follows the writer's capitals and punctuation" {
   expect in_style_of("and here is spring,", "the post") == "the post."
   expect in_style_of("Here is spring.", "what post?") == "What post?"
 }
+
+test "the current imagery is that of the writer's last three lines that had any" {
+  var so_far = blank_poem()
+  for opening in ["a fox in", "a barn in", "and so to", "a kettle and a cup in", "a crow in"] {
+    _ = answer(edit so_far, opening, 1)
+  }
+
+  expect current_imagery(so_far).map(images => images.map(image => image.noun).join(" "))
+    == ["crow", "kettle cup", "barn"]
+}
+
+test "he uses the pattern for the image's kind, or the one that suits anything" {
+  sense = Sense { name: "", gloss: "", being: "b", place: "p", thing: "t", anything: "a" }
+  (noun, suited) = each(("fox", "b"), ("barn", "p"), ("kettle", "t"), ("window", "a"))
+  image = imagery.in_line(noun, [])[0]
+  var rng = random.new(1)
+  expect Set.of(List.filled_by(50, _ => stanza_pattern(sense, image, edit rng)))
+    == Set.of([copy suited, "a"])
+}
+
+test "he takes his style from the writer's latest line" (seed: Int) {
+  var so_far = blank_poem()
+  for opening in ["a fox in", "And so to", "and so to", "And so to"] {
+    line = answer(edit so_far, opening, seed)
+
+    // Some patterns open with "I", or with a quotation.
+    if not line.starts_with("I") and not line.starts_with("“") {
+      expect english.is_capitalized(line) == english.is_capitalized(opening)
+    }
+  }
+}
+
+test "his scenery has no word of the stock in it" {
+  for image in scenery {
+    expect english.words(image.phrase).all(word => stock.find(word) is none)
+  }
+}

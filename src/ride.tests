@@ -100,3 +100,13 @@ test "a line that's only half the same is guessed afresh" {
   var riding = back_at_spring("In April I rode my Spring", "/meant coil")
   expect riding.hear("April snow, and spring").contains("to mean: the season after winter.")
 }
+
+test "he never borrows one of the six words, though he would borrow another of the stock" (
+  seed: Int,
+) {
+  var riding = new_ride(seed)
+  _ = riding.hear("The ring in the Post, a bank in spring")
+  expect riding.so_far.lines[1].borrowed is some("horse" | "fairground" | "ticket" | "organ")
+  _ = riding.hear("The note in the post")
+  expect riding.so_far.lines[3].borrowed == "note"
+}
