@@ -21,6 +21,8 @@ pub const help = """
   """
 
 pub type Ride { pub readonly so_far: Poem, rng: Rng, pub readonly is_over: Bool = false }
+  // The operator answers at once, so the writer is never asked for one of his lines.
+  claim @so_far.lines.size == form.line_count or form.author(@so_far.lines.size) is :writer
 
 pub fn Ride.new(take words: SixWords, take rng: Rng) -> Ride { Ride { so_far: Poem(words), rng } }
 
@@ -59,7 +61,43 @@ fn Ride.heading(self, at: Size) -> Text {
   "~ Stanza {at / form.stanza_size + 1} of 6: {order.join(", ")} ~"
 }
 
+// Whether a text could be the poem's next line.
+spec fn is_next_line(so_far: Poem, text: Str) -> Bool {
+  not text.is_empty()
+    and not text.starts_with("/")
+    and so_far.lines.size < form.line_count
+    and poem.misfit(so_far.words, so_far.lines.size, text) is none
+}
+
 pub fn Ride.hear(edit self, text: Str) -> Text {
+  spec before = old @so_far
+  spec at = before.lines.size
+  claim @so_far.words == before.words
+
+  // A line that fits goes in as it was typed, with an answer unless it's the last.
+  claim if is_next_line(before, text) {
+    @so_far.lines.size == min(at + 2, form.line_count)
+      and @so_far.lines[..at] == before.lines
+      and @so_far.lines[at].text == text
+  }
+
+  // /undo takes back one turn.
+  claim if text.lower_ascii() == "/undo" {
+    @so_far.lines == before.lines[..if at == form.line_count { at - 1 } else { max(at - 2, 0) }]
+  }
+
+  // Nothing but a line that fits, /undo and /meant can change the poem.
+  claim @so_far == before
+    or is_next_line(before, text)
+    or text.lower_ascii() == "/undo"
+    or text.lower_ascii().starts_with("/meant")
+
+  // Only /quit ends the ride, or Enter once the poem is finished.
+  claim @is_over
+    == (old @is_over
+      or text.lower_ascii() == "/quit"
+      or (text.is_empty() and at == form.line_count))
+
   if text.strip_prefix("/") is some(command) { return @obey(command) }
   if @so_far.is_finished() {
     return if text.is_empty() { @get_off() } else { "The poem has all its lines." }
@@ -73,8 +111,11 @@ pub fn Ride.hear(edit self, text: Str) -> Text {
     return @explain(reason)
   }
 
-  var reply = @add_writers_line(text)
-  if not @so_far.is_finished() { reply.add("\n\n{@add_operators_line()}") }
+  var reply = add_writers_line(edit @so_far, text)
+  if not @so_far.is_finished() {
+    reply.add("\n\n{add_operators_line(edit @so_far, edit @rng)}")
+  }
+
   reply
 }
 
@@ -143,33 +184,33 @@ fn Ride.explain(self, reason: Misfit) -> Text {
   }
 }
 
-fn Ride.add_writers_line(edit self, text: Str) -> Text {
-  require @so_far.lines.size < form.line_count and form.author(@so_far.lines.size) is :writer
+fn add_writers_line(edit so_far: Poem, text: Str) -> Text {
+  require so_far.lines.size < form.line_count and form.author(so_far.lines.size) is :writer
 
-  at = @so_far.lines.size
+  at = so_far.lines.size
   var uses = List<Use>(), remarks = List<Text>()
   for seat in form.seats(at) {
-    guessed = guess.in_poem(@so_far, seat, text)
+    guessed = guess.in_poem(so_far, seat, text)
     uses.push(Use { seat, meaning: guessed.meaning })
     opening = if guessed.is_hunch { "It's only a hunch, but I" } else { "I" }
-    gloss = page.gloss(@so_far, seat, guessed.meaning)
-    remarks.push("      {opening} take your \"{@so_far.words[seat].name}\" to mean: {gloss}.")
+    gloss = page.gloss(so_far, seat, guessed.meaning)
+    remarks.push("      {opening} take your \"{so_far.words[seat].name}\" to mean: {gloss}.")
     if at == 0 or guessed.is_hunch {
       remarks.push("      If not, type /meant and the sense's name, or just /meant for a list.")
     }
   }
 
-  @so_far.add(Line { text, uses }) catch _ { panic("the line was found to fit") }
+  so_far.add(Line { text, uses }) catch _ { panic("the line was found to fit") }
   remarks.join("\n")
 }
 
-fn Ride.add_operators_line(edit self) -> Text {
-  at = @so_far.lines.size
-  operator.take_turn(edit @so_far, edit @rng)
-  var rows: List<Text> = [page.numbered(@so_far, at)]
-  for use in @so_far.lines[at].uses {
-    gloss = page.gloss(@so_far, use.seat, use.meaning)
-    rows.push("      My \"{@so_far.words[use.seat].name}\" means: {gloss}.")
+fn add_operators_line(edit so_far: Poem, edit rng: Rng) -> Text {
+  at = so_far.lines.size
+  operator.take_turn(edit so_far, edit rng)
+  var rows: List<Text> = [page.numbered(so_far, at)]
+  for use in so_far.lines[at].uses {
+    gloss = page.gloss(so_far, use.seat, use.meaning)
+    rows.push("      My \"{so_far.words[use.seat].name}\" means: {gloss}.")
   }
 
   rows.join("\n")
