@@ -87,6 +87,7 @@ pub fn Poem.correct(edit self, at: Size, position: Size, meaning: Meaning) {
   }
 
   // Nothing else changes.
+  claim @is_correction_of(old self, at, position, meaning)
   claim @lines[at].text == (old @lines)[at].text
   claim every other in 0..@lines.size { other == at or @lines[other] == (old @lines)[other] }
   claim every other in 0..@lines[at].uses.size {
@@ -96,6 +97,27 @@ pub fn Poem.correct(edit self, at: Size, position: Size, meaning: Meaning) {
   edit use = @lines[at].uses[position]
   use.meaning = meaning
   use.is_corrected = true
+}
+
+// Whether this poem is an earlier one, but for the meaning of one end word of the writer's.
+pub spec fn Poem.is_correction_of(
+  self,
+  before: Poem,
+  at: Size,
+  position: Size,
+  meaning: Meaning,
+) -> Bool {
+  at < before.lines.size
+    and form.author(at) is :writer
+    and position < before.lines[at].uses.size
+    and {
+      line = before.lines[at]
+      use = Use { seat: line.uses[position].seat, meaning, is_corrected: true }
+      @lines == before.lines.with_item_at(at, Line {
+        ..line,
+        uses: line.uses.with_item_at(position, use),
+      })
+    }
 }
 
 fn Line.has_sense(self, seat: Seat, sense: Size) -> Bool {

@@ -69,6 +69,12 @@ spec fn is_next_line(so_far: Poem, text: Str) -> Bool {
     and poem.misfit(so_far.words, so_far.lines.size, text) is none
 }
 
+// What follows /meant, or none if the text isn't that command.
+spec fn meant_request(text: Str) -> Str? {
+  (name, rest) = text.cut(' ')
+  if name.lower_ascii() == "/meant" { rest else "" } else { none }
+}
+
 pub fn Ride.hear(edit self, text: Str) -> Text {
   spec before = old @so_far
   spec at = before.lines.size
@@ -86,11 +92,18 @@ pub fn Ride.hear(edit self, text: Str) -> Text {
     @so_far.lines == before.lines[..if at == form.line_count { at - 1 } else { max(at - 2, 0) }]
   }
 
-  // Nothing but a line that fits, /undo and /meant can change the poem.
+  // /meant changes the one guess that it names.
+  spec request = meant_request(text)
+  claim if request is some(words)
+      and correction.understand(before, words) returns :change(spot, meaning) {
+    @so_far.is_correction_of(before, spot.at, spot.position, meaning)
+  }
+
+  // Anything else leaves the poem as it was, including a line or a /meant that's refused.
   claim @so_far == before
     or is_next_line(before, text)
     or text.lower_ascii() == "/undo"
-    or text.lower_ascii().starts_with("/meant")
+    or (request is some(words) and correction.understand(before, words) returns :change(_, _))
 
   // Only /quit ends the ride, or Enter once the poem is finished.
   claim @is_over
