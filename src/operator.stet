@@ -4,7 +4,7 @@ import ./dictionary { Sense }
 import ./english
 import ./form { Seat }
 import ./imagery { Image }
-import ./poem { Line, Poem, Use }
+import ./poem { Line, Poem, SixWords, Use }
 
 // How many of the writer's lines make up the current imagery. Lines with no image don't count.
 const lines_in_mind = 3
@@ -30,6 +30,8 @@ pub fn take_turn(edit so_far: Poem, edit rng: Rng) {
   claim so_far.lines.size == (old so_far).lines.size + 1
   claim so_far.lines[..so_far.lines.size - 1] == (old so_far).lines
   claim every use in so_far.lines[so_far.lines.size - 1].uses { (old so_far).is_fair(use) }
+  claim so_far.words == (old so_far).words
+  claim is_answer(so_far.words, (old so_far).lines, so_far.lines[so_far.lines.size - 1])
 
   at = so_far.lines.size
   image = pick_image(so_far, edit rng)
@@ -88,6 +90,8 @@ fn current_imagery(so_far: Poem) -> List<List<Image>> {
 
 // Usually the line that was made for this kind of image.
 fn stanza_pattern(sense: Sense, image: Image, edit rng: Rng) -> Text {
+  claim is_stanza_pattern(sense, result)
+
   if rng.below(5) == 0 { return sense.anything }
   match image.kind {
     :being => sense.being
@@ -98,6 +102,8 @@ fn stanza_pattern(sense: Sense, image: Image, edit rng: Rng) -> Text {
 }
 
 fn envoi_pattern(middle: Sense, ending: Sense, edit rng: Rng) -> Text {
+  claim is_envoi_pattern(middle, ending, result)
+
   pattern = envoi_patterns[rng.below(envoi_patterns.size)]
   pattern.replace("<1>", middle.keepsake).replace("<2>", ending.keepsake)
 }
@@ -122,4 +128,46 @@ fn in_style_of(model: Str, line: Str) -> Text {
   var styled: Text = if has_capital or is_sentence_over { english.capitalize(line) } else { line }
   if not is_bare and not line.ends_with("?") { styled.add(".") }
   styled
+}
+
+// Whether a line is one that the operator may write after these: it has a fair sense for each of
+// its end words, and its text says those senses.
+pub spec fn is_answer(words: SixWords, earlier: [Line], line: Line) -> Bool {
+  0 < earlier.size < form.line_count
+    and line.uses.map(use => use.seat) == form.seats(earlier.size)
+    and every use in line.uses { poem.is_fair_after(words, earlier, use) }
+    and any image: Image {
+      any pattern: Text {
+        is_pattern_for(words, line.uses, pattern)
+          and line.text == in_style_of(earlier[earlier.size - 1].text, fill(pattern, image))
+      }
+    }
+}
+
+spec fn sense_of(words: SixWords, use: Use) -> Sense? {
+  if use.meaning is :listed(sense) { words[use.seat].senses.get(sense) } else { none }
+}
+
+// Whether a pattern is one of those that were written for these senses.
+spec fn is_pattern_for(words: SixWords, uses: [Use], pattern: Str) -> Bool {
+  match uses {
+    [end] => sense_of(words, end) is some(sense) and is_stanza_pattern(sense, pattern)
+    [middle, end] => sense_of(words, middle) is some(first)
+      and sense_of(words, end) is some(last)
+      and is_envoi_pattern(first, last, pattern)
+    else => false
+  }
+}
+
+spec fn is_stanza_pattern(sense: Sense, pattern: Str) -> Bool {
+  pattern == sense.being
+    or pattern == sense.place
+    or pattern == sense.thing
+    or pattern == sense.anything
+}
+
+spec fn is_envoi_pattern(middle: Sense, ending: Sense, pattern: Str) -> Bool {
+  any frame in envoi_patterns {
+    pattern == frame.replace("<1>", middle.keepsake).replace("<2>", ending.keepsake)
+  }
 }

@@ -168,8 +168,13 @@ fn Poem.turn_of(self, seat: Seat, sense: Size) -> Size {
   @last_heard(seat, sense) else panic("every sense has been used")
 }
 
-pub spec fn Poem.is_used(self, seat: Seat, sense: Int) -> Bool {
-  any line in @lines {
+pub spec fn Poem.is_used(self, seat: Seat, sense: Int) -> Bool { is_used_in(@lines, seat, sense) }
+
+// Whether the operator may make this use in the poem's next line.
+pub spec fn Poem.is_fair(self, use: Use) -> Bool { is_fair_after(@words, @lines, use) }
+
+spec fn is_used_in(lines: [Line], seat: Seat, sense: Int) -> Bool {
+  any line in lines {
     any use in line.uses {
       use.seat == seat and use.meaning is :listed(meant) and meant == sense
     }
@@ -177,9 +182,10 @@ pub spec fn Poem.is_used(self, seat: Seat, sense: Int) -> Bool {
 }
 
 // The operator never repeats a sense of a word while an unused one remains.
-pub spec fn Poem.is_fair(self, use: Use) -> Bool {
-  count = @words[use.seat].senses.size
+pub spec fn is_fair_after(words: SixWords, lines: [Line], use: Use) -> Bool {
+  count = words[use.seat].senses.size
   use.meaning is :listed(sense)
     and sense < count
-    and (not @is_used(use.seat, sense) or every other in 0..count { @is_used(use.seat, other) })
+    and (not is_used_in(lines, use.seat, sense)
+      or every other in 0..count { is_used_in(lines, use.seat, other) })
 }

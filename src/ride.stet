@@ -87,6 +87,11 @@ pub fn Ride.hear(edit self, text: Str) -> Text {
       and @so_far.lines[at].text == text
   }
 
+  // His answer says senses that were neglected, as the poem stands after any corrections.
+  claim if is_next_line(before, text) and at + 1 < form.line_count {
+    operator.is_answer(before.words, @so_far.lines[..at + 1], @so_far.lines[at + 1])
+  }
+
   // /undo takes back one turn.
   claim if text.lower_ascii() == "/undo" {
     @so_far.lines == before.lines[..if at == form.line_count { at - 1 } else { max(at - 2, 0) }]
