@@ -23,6 +23,10 @@ const dull_nouns = word_set(
 
 // An image never has one of the end words in it, which would be one more use of that word.
 pub fn in_line(text: Str, end_words: [Text]) -> List<Image> {
+  claim every image in result {
+    every end in end_words { not english.is_form_of(image.noun, end) }
+  }
+
   var found = List<Image>()
   for part in english.clauses(text) {
     clause = Clause { written: english.words_as_written(part), end_words }

@@ -63,9 +63,17 @@ fn pick_sense(so_far: Poem, seat: Seat, edit rng: Rng) -> Size {
 
 // Leans toward the newest image that he hasn't yet borrowed.
 fn pick_image(so_far: Poem, edit rng: Rng) -> Image {
+  claim is_current(so_far.words, so_far.lines, result)
+
   var candidates = List<(Int, Image)>()
   for age, images in current_imagery(so_far) {
+    invariant every candidate in candidates { is_current(so_far.words, so_far.lines, candidate.1) }
+
     for image in images {
+      invariant every candidate in candidates {
+        is_current(so_far.words, so_far.lines, candidate.1)
+      }
+
       times_borrowed = so_far.lines.count(line => line.borrowed == image.noun)
       candidates.push((2 * age + 5 * times_borrowed + rng.below(4), image))
     }
@@ -77,9 +85,18 @@ fn pick_image(so_far: Poem, edit rng: Rng) -> Image {
 
 // The images of the writer's latest lines, newest line first.
 fn current_imagery(so_far: Poem) -> List<List<Image>> {
+  claim every images in result {
+    every image in images { is_current(so_far.words, so_far.lines, image) }
+  }
+
   end_words = so_far.word_names()
   var found = List<List<Image>>()
   for at, line in reverse so_far.lines {
+    invariant found.size == min(vivid_lines_from(so_far.words, so_far.lines, at), lines_in_mind)
+    invariant every images in found {
+      every image in images { is_recent(so_far.words, so_far.lines, image) }
+    }
+
     if form.author(at) is :operator or found.size == lines_in_mind { continue }
     images = imagery.in_line(line.text, end_words)
     if not images.is_empty() { found.push(images) }
@@ -131,17 +148,52 @@ fn in_style_of(model: Str, line: Str) -> Text {
 }
 
 // Whether a line is one that the operator may write after these: it has a fair sense for each of
-// its end words, and its text says those senses.
+// its end words, and its text says those senses around a current image.
 pub spec fn is_answer(words: SixWords, earlier: [Line], line: Line) -> Bool {
   0 < earlier.size < form.line_count
     and line.uses.map(use => use.seat) == form.seats(earlier.size)
     and every use in line.uses { poem.is_fair_after(words, earlier, use) }
     and any image: Image {
       any pattern: Text {
-        is_pattern_for(words, line.uses, pattern)
+        is_current(words, earlier, image)
+          and is_pattern_for(words, line.uses, pattern)
           and line.text == in_style_of(earlier[earlier.size - 1].text, fill(pattern, image))
       }
     }
+}
+
+// He may use the scenery only while none of the writer's lines has an image.
+spec fn is_current(words: SixWords, lines: [Line], image: Image) -> Bool {
+  if vivid_lines_from(words, lines, 0) == 0 {
+    scenery.has(image)
+  } else {
+    is_recent(words, lines, image)
+  }
+}
+
+// Whether an image is in one of the writer's last three lines that had any.
+spec fn is_recent(words: SixWords, lines: [Line], image: Image) -> Bool {
+  any at in 0..lines.size {
+    writers_images(words, lines, at).has(image) and vivid_lines_from(words, lines, at) <= 3
+  }
+}
+
+// How many of the writer's lines have an image, from this one on.
+spec fn vivid_lines_from(words: SixWords, lines: [Line], at: Int) -> Int {
+  decreases lines.size - at
+  claim result >= 0
+
+  if at >= lines.size { return 0 }
+  vivid_lines_from(words, lines, at + 1)
+    + if writers_images(words, lines, at).is_empty() { 0 } else { 1 }
+}
+
+spec fn writers_images(words: SixWords, lines: [Line], at: Int) -> [Image] {
+  if at % 2 == 0 and lines.get(at) is some(line) {
+    imagery.in_line(line.text, words.map(word => word.name))
+  } else {
+    []
+  }
 }
 
 spec fn sense_of(words: SixWords, use: Use) -> Sense? {
