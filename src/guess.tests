@@ -1,4 +1,3 @@
-import ./poem { Line, Use }
 import ./stock
 
 // The name of the sense that's guessed for a line's last word.

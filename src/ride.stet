@@ -69,6 +69,15 @@ spec fn is_next_line(so_far: Poem, text: Str) -> Bool {
     and poem.misfit(so_far.words, so_far.lines.size, text) is none
 }
 
+// Whether the line that comes after this poem has the guessed sense for each of its end words.
+spec fn is_guessed(before: Poem, line: Line) -> Bool {
+  before.lines.size < form.line_count
+    and line.uses.map(use => use.seat) == form.seats(before.lines.size)
+    and every use in line.uses {
+      not use.is_corrected and use.meaning == guess.in_poem(before, use.seat, line.text).meaning
+    }
+}
+
 // What follows /meant, or none if the text isn't that command.
 spec fn meant_request(text: Str) -> Str? {
   (name, rest) = text.cut(' ')
@@ -86,6 +95,9 @@ pub fn Ride.hear(edit self, text: Str) -> Text {
       and @so_far.lines[..at] == before.lines
       and @so_far.lines[at].text == text
   }
+
+  // Its senses are guessed with the writer's corrections in mind.
+  claim if is_next_line(before, text) { is_guessed(before, @so_far.lines[at]) }
 
   // His answer says senses that were neglected, as the poem stands after any corrections.
   claim if is_next_line(before, text) and at + 1 < form.line_count {
@@ -204,6 +216,10 @@ fn Ride.explain(self, reason: Misfit) -> Text {
 
 fn add_writers_line(edit so_far: Poem, text: Str) -> Text {
   require so_far.lines.size < form.line_count and form.author(so_far.lines.size) is :writer
+  claim so_far.words == (old so_far).words and so_far.lines.size == (old so_far).lines.size + 1
+  claim so_far.lines[..so_far.lines.size - 1] == (old so_far).lines
+  claim so_far.lines[so_far.lines.size - 1].text == text
+  claim is_guessed(old so_far, so_far.lines[so_far.lines.size - 1])
 
   at = so_far.lines.size
   var uses = List<Use>(), remarks = List<Text>()
