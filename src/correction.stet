@@ -3,7 +3,7 @@ import unicode
 import ./dictionary { Word }
 import ./english
 import ./form
-import ./poem { Meaning, Poem }
+import ./poem { Meaning, Poem, Use }
 
 // One end word of one line.
 pub data Spot { at: Size, position: Size }
@@ -36,6 +36,8 @@ Problem is Shown {
 }
 
 pub fn understand(so_far: Poem, request: Str) -> Correction {
+  claim if succeeds { is_valid(so_far, result) }
+
   plain = request.replace("“", "\"").replace("”", "\"")
   (unquoted, quoted) = plain.cut('"')
   var words = english.words(unquoted)
@@ -43,20 +45,24 @@ pub fn understand(so_far: Poem, request: Str) -> Correction {
   if spots.is_empty() { fail Problem.no_line_yet }
 
   // The number is read with its sign, so that -1 isn't taken for line 1.
-  if unquoted.words().first() is some(first) and first.to_int() is some(number) {
-    _ = words.remove(0)
+  (first, after_first) = unquoted.trim_start().cut(' ')
+  if first.to_int() is some(number) {
+    words = english.words(after_first else "")
     spots.retain(spot => spot.at + 1 == number)
+    prove every spot in spots { is_writers(so_far, spot) }
     if spots.is_empty() { fail Problem.not_your_line }
   }
 
   if not words.is_empty() and so_far.word_names().has(words[0]) {
     name = words.remove(0)
     spots.retain(spot => word_at(so_far, spot).name == name)
+    prove every spot in spots { is_writers(so_far, spot) }
     if spots.is_empty() { fail Problem.word_not_there(name) }
   }
 
   latest = spots[spots.size - 1].at
   spots.retain(spot => spot.at == latest)
+  prove every spot in spots { is_writers(so_far, spot) }
   if not words.is_empty() { return named_sense(so_far, spots, words.join(" ")) }
   rest = quoted else return :list_senses(spots)
   own_words = unicode.trim(rest.strip_suffix("\"") else fail Problem.open_quote)
@@ -70,6 +76,9 @@ pub fn understand(so_far: Poem, request: Str) -> Correction {
 }
 
 fn named_sense(so_far: Poem, spots: [Spot], name: Str) -> Correction {
+  proved require every spot in spots { is_writers(so_far, spot) }
+  claim if succeeds { is_valid(so_far, result) }
+
   for spot in spots {
     for sense, known in word_at(so_far, spot).senses {
       if known.name == name or known.gloss == name { return :change(spot, :listed(sense)) }
@@ -80,6 +89,8 @@ fn named_sense(so_far: Poem, spots: [Spot], name: Str) -> Correction {
 }
 
 fn writers_spots(so_far: Poem) -> List<Spot> {
+  claim every spot in result { is_writers(so_far, spot) }
+
   var spots = List<Spot>()
   for at, line in so_far.lines {
     if form.author(at) is :operator { continue }
@@ -91,4 +102,21 @@ fn writers_spots(so_far: Poem) -> List<Spot> {
 
 fn word_at(so_far: Poem, spot: Spot) -> read Word {
   so_far.words[so_far.lines[spot.at].uses[spot.position].seat]
+}
+
+// Whether a correction is about the writer's own lines, and has a sense that its word can take.
+spec fn is_valid(so_far: Poem, correction: Correction) -> Bool {
+  match correction {
+    :change(spot, meaning) => is_writers(so_far, spot) and poem.is_known(so_far.words, Use {
+      seat: so_far.lines[spot.at].uses[spot.position].seat,
+      meaning,
+    })
+    :list_senses(spots) => every spot in spots { is_writers(so_far, spot) }
+  }
+}
+
+spec fn is_writers(so_far: Poem, spot: Spot) -> Bool {
+  spot.at < so_far.lines.size
+    and spot.at % 2 == 0
+    and spot.position < so_far.lines[spot.at].uses.size
 }

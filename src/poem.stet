@@ -21,6 +21,10 @@ pub type Poem { pub readonly words: SixWords, pub readonly lines: List<Line> }
   claim @lines.size <= form.line_count
   // Every line has the end words that the rotation calls for.
   claim every at in 0..@lines.size { misfit(@words, at, @lines[at].text) is none }
+  // A sense that a line is said to have is one that its word has.
+  claim every line in @lines {
+    every use in line.uses { is_known(@words, use) }
+  }
 
 // Says what keeps a text from being the given line of a sestina on these words.
 pub fn misfit(words: SixWords, at: LineIndex, text: Str) -> Misfit? {
@@ -39,6 +43,10 @@ spec fn fits(words: SixWords, at: LineIndex, said: [Text]) -> Bool {
     and if form.middle_seat(at) is some(middle) { said[..said.size - 1].has(words[middle].name) }
 }
 
+pub spec fn is_known(words: SixWords, use: Use) -> Bool {
+  if use.meaning is :listed(sense) { sense < words[use.seat].senses.size }
+}
+
 pub fn Poem.new(take words: SixWords) -> Poem { Poem { words, lines: [] } }
 
 pub fn Poem.word_names(self) -> List<Text> { @words.map(word => word.name) }
@@ -49,6 +57,7 @@ pub fn Poem.is_finished(self) -> Bool { @lines.size == form.line_count }
 pub fn Poem.add(edit self, take line: Line) {
   require @lines.size < form.line_count
   proved require line.uses.map(use => use.seat) == form.seats(@lines.size)
+  proved require every use in line.uses { is_known(@words, use) }
   proved require if form.author(@lines.size) is :operator {
     every use in line.uses { @is_fair(use) }
   }
@@ -74,6 +83,7 @@ pub fn Poem.take_back(edit self) {
 // Records what the writer meant by one end word of one of their lines.
 pub fn Poem.correct(edit self, at: Size, position: Size, meaning: Meaning) {
   require at < @lines.size and form.author(at) is :writer and position < @lines[at].uses.size
+  proved require is_known(@words, Use { seat: @lines[at].uses[position].seat, meaning })
   claim @words == old @words and @lines.size == (old @lines).size
   claim @lines[at].uses.size == (old @lines)[at].uses.size
   claim @lines[at].uses[position]

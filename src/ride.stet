@@ -150,6 +150,9 @@ pub fn Ride.hear(edit self, text: Str) -> Text {
 }
 
 fn Ride.obey(edit self, command: Str) -> Text {
+  // A panic would lose the poem.
+  claim never panics
+
   (name, rest) = command.cut(' ')
   match name.lower_ascii() {
     "meant" => @correct(rest else "") catch problem { "{problem}" }
