@@ -58,13 +58,16 @@ pub fn journey(so_far: Poem, seat: Seat) -> Text {
 // A word with the two before it.
 fn lead_up(text: Str, name: Str) -> Text {
   said = english.words_as_written(text)
-  at = said.find_last_where(word => unicode.lower(word) == name) else panic("the line has the word")
+  at = english.words(text).find_last_where(word => word == name) else panic("the line has the word")
   quote = said[..at + 1].last_items(3).join(" ")
   if at < 3 { quote } else { "...{quote}" }
 }
 
 // What the writer takes home.
 pub fn souvenir(so_far: Poem) -> Text {
+  // A panic would lose the poem.
+  claim never panics
+
   title = so_far.word_names().map(name => english.capitalize(name)).join(", ")
   var parts: List<Text> = ["    {title}", verses(so_far, is_numbered: false), "THE JOURNEYS"]
   for seat in 0..6 { parts.push(journey(so_far, seat)) }

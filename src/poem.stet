@@ -21,6 +21,8 @@ pub type Poem { pub readonly words: SixWords, pub readonly lines: List<Line> }
   claim @lines.size <= form.line_count
   // Every line has the end words that the rotation calls for.
   claim every at in 0..@lines.size { misfit(@words, at, @lines[at].text) is none }
+  // Each of those words, and no other, has a sense in that line.
+  claim every at in 0..@lines.size { @lines[at].uses.map(use => use.seat) == form.seats(at) }
   // A sense that a line is said to have is one that its word has.
   claim every line in @lines {
     every use in line.uses { is_known(@words, use) }

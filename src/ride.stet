@@ -27,6 +27,8 @@ pub type Ride { pub readonly so_far: Poem, rng: Rng, pub readonly is_over: Bool 
 pub fn Ride.new(take words: SixWords, take rng: Rng) -> Ride { Ride { so_far: Poem(words), rng } }
 
 pub fn Ride.prompt(self) -> Text {
+  claim never panics
+
   at = @so_far.lines.size
   if at == form.line_count {
     return "That's the last line! Correct me with /meant, or press Enter for your poem."
