@@ -110,3 +110,30 @@ test "he never borrows one of the six words, though he would borrow another of t
   _ = riding.hear("The note in the post")
   expect riding.so_far.lines[3].borrowed == "note"
 }
+
+// The odd words go where he would borrow them, so that his own line has to fit around them.
+fn ride_with(words: [Text], seed: Int) {
+  var rng = random.new(seed)
+  var riding = Ride(rng.sample(stock.words, 6), rng)
+  for turn in 0..20 {
+    odd = words[turn % words.size]
+    leads: List<Text> = ["The", "A word to", "My {odd}", "At {odd}'s"]
+    typed = "{leads[rng.below(4)]} {odd} in {riding.needed()}"
+    _ = riding.hear(typed)
+    expect riding.so_far.lines[2 * turn].text == typed
+  }
+
+  souvenir = page.souvenir(riding.so_far)
+  for name in riding.so_far.word_names() {
+    expect souvenir.contains("\n\n{name.upper_ascii()} rode 7 times, ")
+  }
+}
+
+test "he can answer a line with any words in it" (first: Text, others: List<Text>, seed: Int) {
+  ride_with([first] + others, seed)
+}
+
+test "he can answer words that look like his patterns, or change size with their case" {
+  odd: Text = each("*", "<2>", "is/are", "İ", "ß", "ǆ", "ΟΔΟΣ", "ſpring", "'", "\u{301}", "Ann’s")
+  ride_with([odd], each(0..4))
+}
