@@ -1,5 +1,6 @@
 // These tests run the real main on a simulated machine.
 import server/scenarios { run_command }
+import ./stock
 
 const whole_poem: [u8] = embed "../test/poem.txt"
 const six = "spring light post ring fall bank\n"
@@ -61,5 +62,26 @@ test "/quit hands over what has been written, with its corrections" with scenari
     expect final_poem(output).size == 2
     expect output.contains("water rising from the ground (as you told me)")
     expect not play("/help\n/quit\n{six}").contains("Stanza 1")
+  })
+}
+
+test "main prints each prompt and each reply whole, and then the poem" with scenarios {
+  scenarios.run(main, autostart: false, () => {
+    var riding = Ride(stock.words[..6], random.new(1)), expected = ""
+    lines = whole_poem.utf8_lossy().lines().map(line => copy line)
+    typed = lines[1..3] + ["/meant job", "oops", "/poem"] + lines[3..] + [""]
+    for line in typed { expected.add("{riding.prompt()}\n{riding.hear(line)}\n\n") }
+
+    expect play("{six}{typed.join("\n")}\n").cut_text("{ride.help}\n\n").1
+      == "{expected}{page.souvenir(riding.so_far)}\n"
+  })
+}
+
+test "space around a line or a command doesn't count, and space inside a line is kept"
+    with scenarios {
+  scenarios.run(main, autostart: false, () => {
+    output = play("/poem\n{six}  O   spring \r\na post\n /undo \n")
+    expect output.contains("Pick your six words first")
+    expect final_poem(output).size == 2 and output.contains("\n    O   spring\n")
   })
 }

@@ -205,7 +205,8 @@ fn Model.correct(edit self, pick: Pick, sense: Pick?) {
     gloss = senses[choice % senses.size].gloss
   }
 
-  _ = @type_in("/meant {wrong.line} {wrong.word} {typed}")
+  expect @type_in("/meant {wrong.line} {wrong.word} {typed}")
+    == "Thank you. In line {wrong.line}, \"{wrong.word}\" means: {gloss}."
   for edit each in @heard {
     if each == wrong { each = Heard { ..wrong, gloss, is_corrected: true } }
   }

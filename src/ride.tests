@@ -137,3 +137,33 @@ test "he can answer words that look like his patterns, or change size with their
   odd: Text = each("*", "<2>", "is/are", "İ", "ß", "ǆ", "ΟΔΟΣ", "ſpring", "'", "\u{301}", "Ann’s")
   ride_with([odd], each(0..4))
 }
+
+// The words whose senses a reply lists.
+fn headings(reply: Str) -> Text {
+  reply.lines().filter(row => row == row.upper_ascii()).join(" ")
+}
+
+test "/meant and /senses alone list the senses of the right words, in the envoi too" {
+  var riding = new_ride(1)
+  for _ in 0..19 { _ = riding.hear(riding.needed()) }
+
+  expect headings(riding.hear("/meant")) == "LIGHT FALL"
+  expect headings(riding.hear("/senses")) == "BANK SPRING"
+  _ = riding.hear(riding.needed())
+  expect headings(riding.hear("/senses")) == "SPRING LIGHT POST RING FALL BANK"
+  expect riding.hear("/help") == help
+}
+
+test "he says how to correct him on the first line, and whenever he has only a hunch" {
+  var riding = new_ride(1)
+  expect riding.hear("April, and spring").contains("type /meant")
+  expect not riding.hear("a letter in the post").contains("type /meant")
+  reply = riding.hear("O fall")
+  expect reply.contains("It's only a hunch") and reply.contains("type /meant")
+}
+
+test "if a line has its end word twice, the later is guessed at and quoted" {
+  var riding = new_ride(1)
+  expect riding.hear("In spring the cat is about to spring").contains("to mean: to jump suddenly.")
+  expect page.journey(riding.so_far, 0).contains("...about to spring")
+}
