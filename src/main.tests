@@ -1,4 +1,5 @@
 // These tests run the real main on a simulated machine.
+import system { FakeEnv, FakeLog, FakeStdout }
 import server/scenarios { run_command }
 import ./stock
 
@@ -84,4 +85,25 @@ test "space around a line or a command doesn't count, and space inside a line is
     expect output.contains("Pick your six words first")
     expect final_poem(output).size == 2 and output.contains("\n    O   spring\n")
   })
+}
+
+// Gives its input a byte at a time, and then fails, as a terminal does when it hangs up.
+shared type HangingUp { input: List<u8> }
+
+HangingUp is Stdin {
+  fn read_into(edit self, edit into: [u8]) -> Stdin.read_into {
+    if @input.is_empty() { return :failed(:denied) }
+    into[0] = @input.remove(0)
+    :ok(1)
+  }
+
+  fn read(self, _max_bytes: Int) -> Stdin.read { panic("an io.Reader calls read_into") }
+  fn open_file(self) -> Stdin.open_file { :stream }
+  fn stat_file(self) -> Stdin.stat_file { :stream }
+}
+
+test "input that fails in the middle of a ride still ends with the poem"
+    with Env = FakeEnv {}, Log = FakeLog {}, Console, Stdout = FakeStdout {} {
+  with Stdin = HangingUp { input: concat([six, "O spring\n"]) } { expect main() == 2 }
+  expect final_poem(Stdout.out.utf8_lossy()).first() == "O spring"
 }
