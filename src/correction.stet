@@ -63,29 +63,32 @@ pub fn understand(so_far: Poem, request: Str) -> Correction {
   latest = spots[spots.size - 1].at
   spots.retain(spot => spot.at == latest)
   prove every spot in spots { is_writers(so_far, spot) }
-  if not words.is_empty() { return named_sense(so_far, spots, words.join(" ")) }
+  if not words.is_empty() { return named_sense(so_far, spots, words) }
   rest = quoted else return :list_senses(spots)
   own_words = unicode.trim(rest.strip_suffix("\"") else fail Problem.open_quote)
   if own_words.is_empty() { return :list_senses(spots) }
 
   // A listed sense is still that sense if it's put in quotes.
-  named_sense(so_far, spots, unicode.lower(own_words)) catch _ {
+  named_sense(so_far, spots, english.words(own_words)) catch _ {
     [spot] = spots else fail Problem.which_word
     :change(spot, :own(own_words))
   }
 }
 
-fn named_sense(so_far: Poem, spots: [Spot], name: Str) -> Correction {
+// Goes by words, so that capitals and punctuation don't matter.
+fn named_sense(so_far: Poem, spots: [Spot], said: [Text]) -> Correction {
   proved require every spot in spots { is_writers(so_far, spot) }
   claim if succeeds { is_valid(so_far, result) }
 
   for spot in spots {
     for sense, known in word_at(so_far, spot).senses {
-      if known.name == name or known.gloss == name { return :change(spot, :listed(sense)) }
+      if said == english.words(known.name) or said == english.words(known.gloss) {
+        return :change(spot, :listed(sense))
+      }
     }
   }
 
-  fail Problem.unknown_sense(name)
+  fail Problem.unknown_sense(said.join(" "))
 }
 
 fn writers_spots(so_far: Poem) -> List<Spot> {

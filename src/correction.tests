@@ -1,4 +1,6 @@
+import ./poem { Line }
 import ./samples { poem_of }
+import ./stock
 
 fn change(at: Size, position: Size, meaning: Meaning) -> Correction {
   :change(Spot { at, position }, meaning)
@@ -41,4 +43,16 @@ test "a request that makes no sense is refused" {
   expect understand(poem_of(4), "light glow") fails Problem.word_not_there("light")
   expect understand(poem_of(4), each("\" oops", "\"a name\" oops")) fails Problem.open_quote
   expect understand(poem_of(4), "coil") fails Problem.unknown_sense("coil")
+}
+
+test "every sense in stock can be named, or copied from the screen with its punctuation" {
+  word = each(stock.words)
+  var so_far = Poem(List.filled(6, word))
+  so_far.add(Line { text: word.name, uses: [Use { seat: 0, meaning: :listed(0) }] })
+  for at, sense in word.senses {
+    for typed in [sense.name, sense.gloss, "{sense.name}.", "{sense.gloss}."] {
+      expect understand(so_far, "\"{typed}\"") == change(0, 0, :listed(at))
+      expect understand(so_far, typed) == change(0, 0, :listed(at))
+    }
+  }
 }
