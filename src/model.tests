@@ -113,9 +113,9 @@ fn Model.prompt(self) -> Text {
   text.add("Line {line} is yours. ")
   text.add(if line < 37 { "End on {loud[0]}." } else { "Use {loud[0]}, and end on {loud[1]}." })
 
-  // A word has seven senses and seven turns, so one is always left.
   for word in @words_of(line) {
-    text.add("\nUnused senses of {word}: {@unused(word).join(", ")}")
+    unused = @unused(word).join(", ")
+    if unused != "" { text.add("\nUnused senses of {word}: {unused}") }
   }
 
   text

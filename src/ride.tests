@@ -1,3 +1,4 @@
+import ./dictionary { Word }
 import ./stock
 
 fn new_ride(seed: Int) -> Ride { Ride(stock.words[..6], random.new(seed)) }
@@ -166,4 +167,15 @@ test "if a line has its end word twice, the later is guessed at and quoted" {
   var riding = new_ride(1)
   expect riding.hear("In spring the cat is about to spring").contains("to mean: to jump suddenly.")
   expect page.journey(riding.so_far, 0).contains("...about to spring")
+}
+
+test "a ride goes on when its words run out of senses" (seed: Int) {
+  words = stock.words[..6].map(word => Word { name: word.name, senses: word.senses[..1] })
+  var riding = Ride(words, random.new(seed))
+  for _ in 0..4 { _ = riding.hear(riding.needed()) }
+
+  expect riding.prompt() == "Line 9 is yours. End on FALL."
+  for _ in 4..20 { _ = riding.hear(riding.needed()) }
+
+  expect riding.so_far.is_finished()
 }
