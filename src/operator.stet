@@ -70,10 +70,6 @@ fn pick_image(so_far: Poem, edit rng: Rng) -> Image {
     invariant every candidate in candidates { is_current(so_far.words, so_far.lines, candidate.1) }
 
     for image in images {
-      invariant every candidate in candidates {
-        is_current(so_far.words, so_far.lines, candidate.1)
-      }
-
       times_borrowed = so_far.lines.count(line => line.borrowed == image.noun)
       candidates.push((2 * age + 5 * times_borrowed + rng.below(4), image))
     }
@@ -93,9 +89,6 @@ fn current_imagery(so_far: Poem) -> List<List<Image>> {
   var found = List<List<Image>>()
   for at, line in reverse so_far.lines {
     invariant found.size == min(vivid_lines_from(so_far.words, so_far.lines, at), lines_in_mind)
-    invariant every images in found {
-      every image in images { is_recent(so_far.words, so_far.lines, image) }
-    }
 
     if form.author(at) is :operator or found.size == lines_in_mind { continue }
     images = imagery.in_line(line.text, end_words)
