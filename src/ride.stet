@@ -130,7 +130,11 @@ pub fn Ride.hear(edit self, text: Str) -> Text {
       or text.lower_ascii() == "/quit"
       or (text.is_empty() and at == form.line_count))
 
-  if text.strip_prefix("/") is some(command) { return @obey(command) }
+  if text.strip_prefix("/") is some(command) {
+    proof without_slash(text, command)  // The claims read the text, and obey reads the command.
+    return @obey(command)
+  }
+
   if @so_far.is_finished() {
     return if text.is_empty() { @get_off() } else { "The poem has all its lines." }
   }
@@ -149,6 +153,15 @@ pub fn Ride.hear(edit self, text: Str) -> Text {
   }
 
   reply
+}
+
+proof fn without_slash(text: Str, command: Str) {
+  require text == "/" + command
+
+  (name, rest) = (command.cut(' ').0, command.cut(' ').1)
+  claim meant_request(text) == if name.lower_ascii() == "meant" { some(rest else "") } else { none }
+  claim (text.lower_ascii() == "/undo") == (name.lower_ascii() == "undo" and rest is none)
+  claim (text.lower_ascii() == "/quit") == (name.lower_ascii() == "quit" and rest is none)
 }
 
 fn Ride.obey(edit self, command: Str) -> Text {
