@@ -24,10 +24,12 @@
 - If every sense of a word has been used, the operator takes the one that has waited longest.
 - The writer may repeat a sense, and the journey marks it "(again)".
 - Only the writer's lines can be corrected. A sense in the writer's own words uses up none of the
-  listed ones.
+  listed ones. A listed sense's name or gloss is that sense even in quotes, whatever its capitals
+  and punctuation.
 - A line that mostly repeats a corrected one is guessed to have the corrected sense.
 - The current imagery is that of the writer's last three lines that had any. Until there's some, the
   operator uses what's around the carousel. He never borrows one of the six words as an image.
 - He follows the writer in leaving off capitals and periods.
-- A line with control characters, or that isn't UTF-8, is asked for again. A tab becomes a space.
+- A line with control characters, or that isn't UTF-8, is asked for again. A tab becomes a space,
+  and space at either end of a line is dropped.
 - The exit code is 0 however early the writer leaves, and 2 for a bad option or unreadable input.

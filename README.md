@@ -36,14 +36,33 @@ there and an entry in src/stock.stet.
 ## What's proved
 - Each stanza takes the end words of the one before in the sestina's spiral, and the envoi has all
   six.
-- The poem never holds a line that lacks the end words of its place, and never refuses one that has
-  them. This is checked as each line is added. That the operator's lines always pass, and how a line
-  is split into words, are only tested.
+- The poem never holds a line that lacks the end words of its place. This is checked as each line is
+  added. That the operator's lines always pass, and how a line is split into words, are only tested.
+- While the poem has room, a line of yours that has its end words goes in unchanged, the earlier
+  lines stay, and he answers any but the last. Reading that line from the terminal is only tested.
 - The operator never chooses a sense that a line has used while that word has an unused one.
-- A correction replaces that one guess and nothing else, and he can't then choose the sense that you
-  meant while he has an unused one. Working out which line and sense `/meant` names is only tested.
+- His line is made from a pattern of the sense that he chose, and in the envoi from the keepsakes of
+  both senses. Fitting the pattern to the image, and announcing that same sense, are only tested.
+- His image is one that he found in your last three lines that had any, or scenery if none had. The
+  noun of an image that he finds is never one of the six words. Finding and wording images, and
+  knowing a word by its endings, are only tested.
+- A correction replaces that one guess in a line of yours and nothing else, and he can't then choose
+  the sense that you meant while he has an unused one. Working out which line and sense `/meant`
+  names is only tested.
+- If your line resembles any in which you corrected that word, he guesses the sense of the latest
+  such line. What counts as resembling is only tested.
+- `/undo` takes back your last line and any answer to it. A refused line, a refused `/meant` and any
+  other command leave the poem as it was. No line that you enter ends the ride but `/quit`, or a
+  blank one once the poem is finished.
+- No command can crash the ride, and nor can laying out the prompt or the final poem and journeys.
+  That guessing at a line and answering it can't crash is only tested, so the proofs above are about
+  the turns that finish.
 
 ## What's only tested
-The guesses, the finding and use of images, that a pattern says the sense that it's filed under, the
-order of the envoi's words, and all that's printed, including the journeys. Random rides with
-corrections, typing mistakes and undos are compared with a separate model of the rules.
+Besides what's named above: the guesses from cues, that a pattern says the sense that it's filed
+under, which sense he takes once all are used, the order of the envoi's words, the picking of the
+six words, and all that's printed, including the prompts and the journeys.
+
+Random rides with corrections, typing mistakes and undos are compared with a separate model of the
+rules, in src/model.tests. It checks each prompt, each guess that follows a correction, and the
+sense and image of each of his lines.
