@@ -179,3 +179,11 @@ test "a ride goes on when its words run out of senses" (seed: Int) {
 
   expect riding.so_far.is_finished()
 }
+
+test "a character that can't be seen neither hides an end word nor makes one" {
+  var riding = new_ride(1)
+  expect riding.hear("my off\u{ad}spring").starts_with("Not quite")
+  typed: Text = each("O spring \u{2764}\u{fe0f}", "O spring\u{203c}\u{fe0f}", "O spr\u{ad}ing")
+  _ = riding.hear(typed)
+  expect riding.so_far.lines.first()?.text == typed
+}
