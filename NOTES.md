@@ -19,7 +19,8 @@
 ## Other rules
 - The writer has the odd lines, and so the first and the last.
 - Capitals and punctuation around an end word don't matter. A hyphen separates words, so
-  "half-light" ends on "light".
+  "half-light" ends on "light". A character that can't be seen, such as a soft hyphen, is passed
+  over.
 - Only a line's end words count as uses. If a line has one twice, the later counts.
 - If every sense of a word has been used, the operator takes the one that has waited longest.
 - The writer may repeat a sense, and the journey marks it "(again)".

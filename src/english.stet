@@ -56,10 +56,12 @@ pub fn is_form_of(word: Str, root: Str) -> Bool {
 
 // The words of a line, in lower case and without punctuation. A hyphen separates two words, so
 // "half-light" ends on "light", while an apostrophe doesn't, so "spring's" isn't "spring".
+// A character that can't be seen, such as a soft hyphen, is passed over.
 pub fn words(line: Str) -> List<Text> { words_as_written(line).map(word => unicode.lower(word)) }
 
 pub fn words_as_written(line: Str) -> List<Text> {
-  plain = line.replace("’", "'")
+  visible = unicode.split_where(line, c => unicode.is_default_ignorable(c)).join("")
+  plain = visible.replace("’", "'")
   var found = List<Text>()
   for piece in unicode.split_where(plain, c => not is_in_word(c)) {
     word = piece.trim_chars("'")
@@ -70,9 +72,7 @@ pub fn words_as_written(line: Str) -> List<Text> {
 }
 
 // The parts of a line between its punctuation marks.
-pub fn clauses(line: Str) -> List<Str> {
-  unicode.split_where(line, c => not (is_in_word(c) or c.is_space() or c is '’' | '-'))
-}
+pub fn clauses(line: Str) -> List<Str> { unicode.split_where(line, c => not is_in_clause(c)) }
 
 pub fn is_capitalized(text: Str) -> Bool {
   text.char_list().first() is some(c) and unicode.is_upper(c)
@@ -85,6 +85,10 @@ pub fn capitalize(text: Str) -> Text {
 
 fn is_in_word(c: Char) -> Bool {
   unicode.is_letter(c) or unicode.is_digit(c) or is_accent(c) or c == '\''
+}
+
+fn is_in_clause(c: Char) -> Bool {
+  is_in_word(c) or c.is_space() or c is '’' | '-' or unicode.is_default_ignorable(c)
 }
 
 fn is_accent(c: Char) -> Bool { unicode.category(c) is :nonspacing_mark | :spacing_mark }
