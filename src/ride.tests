@@ -187,3 +187,10 @@ test "a character that can't be seen neither hides an end word nor makes one" {
   _ = riding.hear(typed)
   expect riding.so_far.lines.first()?.text == typed
 }
+
+test "he leaves the coil alone however the writer names it" {
+  request = each("\"coil of metal\"", "\"a coil\"", "the coil")
+  var riding = back_at_spring("April, and spring", "/meant {request}")
+  expect riding.so_far.lines[0].uses[0].meaning == :listed(1)
+  expect not riding.prompt().contains("coil")
+}
