@@ -1,3 +1,4 @@
+import ./dictionary { Sense }
 import ./poem { Line }
 import ./samples { poem_of }
 import ./stock
@@ -55,4 +56,36 @@ test "every sense in stock can be named, or copied from the screen with its punc
       expect understand(so_far, typed) == change(0, 0, :listed(at))
     }
   }
+}
+
+// A sense's name and its gloss, each bare and after every word that a writer might put first.
+fn ways_to_name(sense: Sense) -> List<Text> {
+  (first, rest) = sense.gloss.cut(' ')
+  bare_gloss = if first is "a" | "an" | "the" | "to" { rest else "" } else { sense.gloss }
+  var ways = List<Text>()
+  for lead in ["", "a ", "An ", "the ", "to "] {
+    ways.extend(["{lead}{sense.name}", "{lead}{bare_gloss}"])
+  }
+
+  ways
+}
+
+test "every way to name a sense reaches that sense, whichever word shares its line" {
+  word = each(stock.words)
+  for other in stock.words.filter(each => each.name != word.name) {
+    // The first line of the envoi has the second word, and then the fifth.
+    rest = stock.words.filter(each => each.name != word.name and each.name != other.name)
+    so_far = poem_of(37, [rest[0], other, rest[1], rest[2], word, rest[3]])
+    for at, sense in word.senses {
+      for typed in ways_to_name(sense) {
+        expect understand(so_far, typed) == change(36, 1, :listed(at))
+        expect understand(so_far, "{word.name} \"{typed}\"") == change(36, 1, :listed(at))
+      }
+    }
+  }
+}
+
+test "a sense of the writer's own may have a listed one's words in it" {
+  typed: Text = each("a coil of rope", "not a coil", "the", "a pony called Coil")
+  expect understand(poem_of(2), "\"{typed}\"") == change(0, 0, :own(typed))
 }

@@ -1,11 +1,12 @@
 // Poems for other modules' tests.
+import ./dictionary { Word }
 import ./form
 import ./poem { Line, Poem, Use }
 import ./stock
 
 // The writer always means a word's first sense, and the operator its first neglected one.
-pub fn poem_of(line_count: Size) -> Poem {
-  var so_far = Poem(stock.words[..6])
+pub fn poem_of(line_count: Size, words: [Word] = stock.words[..6]) -> Poem {
+  var so_far = Poem(words)
   for at in 0..line_count {
     seats = form.seats(at)
     uses = seats.map(seat => Use {
