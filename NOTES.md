@@ -26,7 +26,7 @@
 - The writer may repeat a sense, and the journey marks it "(again)".
 - Only the writer's lines can be corrected. A sense in the writer's own words uses up none of the
   listed ones. A listed sense's name or gloss is that sense even in quotes, whatever its capitals
-  and punctuation.
+  and punctuation, and with or without an opening "a", "an", "the" or "to".
 - A line that mostly repeats a corrected one is guessed to have the corrected sense.
 - The current imagery is that of the writer's last three lines that had any. Until there's some, the
   operator uses what's around the carousel. He never borrows one of the six words as an image.

@@ -75,20 +75,29 @@ pub fn understand(so_far: Poem, request: Str) -> Correction {
   }
 }
 
-// Goes by words, so that capitals and punctuation don't matter.
 fn named_sense(so_far: Poem, spots: [Spot], said: [Text]) -> Correction {
   proved require every spot in spots { is_writers(so_far, spot) }
   claim if succeeds { is_valid(so_far, result) }
 
   for spot in spots {
     for sense, known in word_at(so_far, spot).senses {
-      if said == english.words(known.name) or said == english.words(known.gloss) {
+      if is_same_phrase(said, known.name) or is_same_phrase(said, known.gloss) {
         return :change(spot, :listed(sense))
       }
     }
   }
 
   fail Problem.unknown_sense(said.join(" "))
+}
+
+// Goes by words, so that capitals and punctuation don't matter, and nor does an opening "a" or
+// "to".
+fn is_same_phrase(said: [Text], phrase: Str) -> Bool {
+  without_opening(said) == without_opening(english.words(phrase))
+}
+
+fn without_opening(words: [Text]) -> [Text] {
+  if words is ["a" | "an" | "the" | "to", ..] { words[1..] } else { words }
 }
 
 fn writers_spots(so_far: Poem) -> List<Spot> {

@@ -50,7 +50,7 @@ pub const word = Word {
     },
     Sense {
       name: "heed",
-      gloss: "to notice",
+      gloss: "to take notice",
       role: :noun_or_verb,
       cues: "notice observe attention careful carefully watch heed detail",
       phrases: "take _, takes _, took _, taking _, i _, duly _",
