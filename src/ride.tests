@@ -194,3 +194,17 @@ test "he leaves the coil alone however the writer names it" {
   expect riding.so_far.lines[0].uses[0].meaning == :listed(1)
   expect not riding.prompt().contains("coil")
 }
+
+// Types the command that a reply gives for a sense of the writer's own.
+fn Ride.follow_advice(edit self, reply: Str) -> Text {
+  @hear(reply.cut_text("use quotes: ").1 else panic("no advice in {reply}"))
+}
+
+test "his advice on an earlier line corrects that line, and not the last" {
+  var riding = new_ride(1)
+  _ = riding.hear("April, and spring")
+  _ = riding.hear("a letter in the post")
+  advice = riding.hear(each("/meant 1", "/meant spring pony"))
+  expect riding.follow_advice(advice)
+    == "Thank you. In line 1, \"spring\" means: a racehorse's name."
+}
