@@ -208,3 +208,23 @@ test "his advice on an earlier line corrects that line, and not the last" {
   expect riding.follow_advice(advice)
     == "Thank you. In line 1, \"spring\" means: a racehorse's name."
 }
+
+test "wherever he advises a command, it reaches the word that the writer asked about" {
+  var riding = new_ride(1)
+  for _ in 0..each(1, 7, 19, 20) { _ = riding.hear(riding.needed()) }
+
+  for at, line in riding.so_far.lines {
+    if form.author(at) is :operator { continue }
+    for position, use in line.uses {
+      name = riding.so_far.words[use.seat].name
+      for sense in ["", "walrus"] {
+        var tried = copy riding
+        advice = tried.hear("/meant {at + 1} {name} {sense}")
+        _ = tried.follow_advice(advice)
+        var expected = copy riding.so_far
+        expected.correct(at, position, :own("a racehorse's name"))
+        expect tried.so_far.lines == expected.lines
+      }
+    }
+  }
+}
