@@ -17,7 +17,7 @@ pub type Problem =
   | word_not_there(Text)
   | which_word
   | open_quote
-  | unknown_sense(Text)
+  | unknown_sense(said: Text, at: Size, word: Text)
 
 Problem is Shown {
   fn text(self) -> Text {
@@ -27,12 +27,17 @@ Problem is Shown {
       :word_not_there(name) => "I can't find \"{name}\" as your end word there."
       :which_word => "That line has two of our words, so name one first, as in /meant WORD \"...\""
       :open_quote => "A sense of your own has to end the line, with a closing quote."
-      :unknown_sense(name) => """
-        That line has no sense called "{name}". /meant lists the senses of your last
-        line. For one of your own, use quotes: /meant "a racehorse's name"
+      :unknown_sense(said, at, word) => """
+        Line {at + 1} has no sense called "{said}". /meant {at + 1} lists its senses.
+        {own_sense_advice(at, word)}
         """
     }
   }
+}
+
+// The command names its line and word, since without them it would correct the last line.
+pub fn own_sense_advice(at: Size, word: Str) -> Text {
+  "For your own sense, use quotes: /meant {at + 1} {word} \"a racehorse's name\""
 }
 
 pub fn understand(so_far: Poem, request: Str) -> Correction {
@@ -60,24 +65,27 @@ pub fn understand(so_far: Poem, request: Str) -> Correction {
     if spots.is_empty() { fail Problem.word_not_there(name) }
   }
 
-  latest = spots[spots.size - 1].at
-  spots.retain(spot => spot.at == latest)
+  latest = spots[spots.size - 1]
+  spots.retain(spot => spot.at == latest.at)
   prove every spot in spots { is_writers(so_far, spot) }
-  if not words.is_empty() { return named_sense(so_far, spots, words) }
+  if not words.is_empty() {
+    return named_sense(so_far, spots, words)
+      else fail Problem.unknown_sense(words.join(" "), latest.at, word_at(so_far, latest).name)
+  }
+
   rest = quoted else return :list_senses(spots)
   own_words = unicode.trim(rest.strip_suffix("\"") else fail Problem.open_quote)
   if own_words.is_empty() { return :list_senses(spots) }
 
   // A listed sense is still that sense if it's put in quotes.
-  named_sense(so_far, spots, english.words(own_words)) catch _ {
-    [spot] = spots else fail Problem.which_word
-    :change(spot, :own(own_words))
-  }
+  if named_sense(so_far, spots, english.words(own_words)) is some(change) { return change }
+  [spot] = spots else fail Problem.which_word
+  :change(spot, :own(own_words))
 }
 
-fn named_sense(so_far: Poem, spots: [Spot], said: [Text]) -> Correction {
+fn named_sense(so_far: Poem, spots: [Spot], said: [Text]) -> Correction? {
   proved require every spot in spots { is_writers(so_far, spot) }
-  claim if succeeds { is_valid(so_far, result) }
+  claim if result is some(change) { is_valid(so_far, change) }
 
   for spot in spots {
     for sense, known in word_at(so_far, spot).senses {
@@ -87,7 +95,7 @@ fn named_sense(so_far: Poem, spots: [Spot], said: [Text]) -> Correction {
     }
   }
 
-  fail Problem.unknown_sense(said.join(" "))
+  none
 }
 
 // Goes by words, so that capitals and punctuation don't matter, and nor does an opening "a" or

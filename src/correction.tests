@@ -43,7 +43,7 @@ test "a request that makes no sense is refused" {
   ) fails Problem.not_your_line
   expect understand(poem_of(4), "light glow") fails Problem.word_not_there("light")
   expect understand(poem_of(4), each("\" oops", "\"a name\" oops")) fails Problem.open_quote
-  expect understand(poem_of(4), "coil") fails Problem.unknown_sense("coil")
+  expect understand(poem_of(4), "coil") fails Problem.unknown_sense("coil", 2, "post")
 }
 
 test "every sense in stock can be named, or copied from the screen with its punctuation" {

@@ -218,9 +218,13 @@ fn Ride.correct(edit self, request: Str) -> Text {
       "Thank you. In line {spot.at + 1}, \"{@so_far.words[seat].name}\" means: {gloss}."
     }
     :list_senses(spots) => {
-      lists =
-        spots.map(spot => page.senses(@so_far, @so_far.lines[spot.at].uses[spot.position].seat))
-      "{lists.join("\n")}\nFor your own sense, use quotes: /meant \"a racehorse's name\""
+      lists = spots.map(spot => {
+        seat = @so_far.lines[spot.at].uses[spot.position].seat
+        advice = correction.own_sense_advice(spot.at, @so_far.words[seat].name)
+        "{page.senses(@so_far, seat)}\n{advice}"
+      })
+
+      lists.join("\n")
     }
   }
 }
