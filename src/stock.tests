@@ -69,3 +69,13 @@ test "no two senses of a word share a gloss or a saying, so neither can pass for
     }
   }
 }
+
+test "a telephone that rings is the sound of a bell, in the writer's lines and in his" {
+  word = find("ring") else panic("it's in stock")
+  call = word.senses.first_where(sense => sense.name == "call") else panic("ring has that sense")
+  for saying in sayings(call) { expect saying.ends_with(" a ring") }
+
+  line = each("All night I heard the telephone ring", "I wait for the phone to ring")
+  :listed(at) = guess.from_cues(word, line).meaning else panic("cues give no other")
+  expect word.senses[at].name == "chime"
+}
