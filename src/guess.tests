@@ -17,6 +17,7 @@ test "the words around an end word give its sense away" {
   expect guessed("No letters for me in today's post") == "mail"
   expect guessed("On my window ledge the pigeons light") == "alight"
   expect guessed("I heard the doorbell ring") == "chime"
+  expect guessed(each("I pick up the phone and ring", "Find a phone, and give us a ring")) == "call"
   expect guessed("The swans are nesting by the bank") == "shore"
   expect guessed("The singer could not reach the note") == "music"
 }

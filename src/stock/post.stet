@@ -75,7 +75,7 @@ pub const word = Word {
       being: "* scrolls/scroll past my brave, unanswered post",
       place: "nine strangers like * in my last post",
       thing: "I photograph *, then delete the post",
-      anything: "I type a page on * I'll never post",
+      anything: "I blog about *, in one more unread post",
       keepsake: "one unliked midnight post",
     },
     Sense {

@@ -24,9 +24,9 @@ pub const word = Word {
       role: :verb,
       cues: """
         bell doorbell kettle church steeple tower chime toll ear echo hear sound loud hammer anvil
-        noon sunday laughter clang alarm
+        noon sunday laughter clang alarm phone telephone
         """,
-      phrases: "bells _, ears _, doorbell _",
+      phrases: "bells _, ears _, doorbell _, phone _, telephone _, phone to _, telephone to _",
       being: "* looks/look up as all the church bells ring",
       place: "across * the bells of evening ring",
       thing: "I tap * and hear it/them chime and ring",
@@ -38,12 +38,12 @@ pub const word = Word {
       gloss: "a call on the telephone",
       role: :noun_or_verb,
       cues: "phone telephone call dial number answer receiver hello wait voicemail tonight line",
-      phrases: "me a _, you a _, her a _, him a _, second _, third _, to _",
-      being: "* sits/sit by the phone and wills/will it to ring",
-      place: "far from * I hear a telephone ring",
+      phrases: "me a _, you a _, her a _, him a _, us a _, second _, third _, to _, phone and _",
+      being: "* dials/dial at last, and gives/give me a ring",
+      place: "from a phone near * I give you a ring",
       thing: "I found *; I'll phone, give you a ring",
       anything: "I'd tell you of *, if you'd give me a ring",
-      keepsake: "a phone about to ring",
+      keepsake: "a phone for giving me a ring",
     },
     Sense {
       name: "circle",
