@@ -79,3 +79,14 @@ test "a telephone that rings is the sound of a bell, in the writer's lines and i
   :listed(at) = guess.from_cues(word, line).meaning else panic("cues give no other")
   expect word.senses[at].name == "chime"
 }
+
+test "a plural image has a plural verb and pronoun, even away from the start of a line" {
+  (name, wanted) = each(
+    ("bank", "all of the fields sleep in a cold seed bank"),
+    ("pitch", "night tars the fields until they're black as pitch"),
+  )
+
+  image = Image { noun: "fields", phrase: "the fields", kind: :place, is_plural: true }
+  word = find(name) else panic("it's in stock")
+  expect word.senses.any(sense => operator.fill(sense.place, image) == wanted)
+}
