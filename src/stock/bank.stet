@@ -91,7 +91,7 @@ pub const word = Word {
       cues: "blood seed memory data food donor donate store tin computer",
       phrases: "blood _, seed _, memory _, food _, data _",
       being: "* rolls/roll up a sleeve at the blood bank",
-      place: "all of * sleeps in a cold seed bank",
+      place: "all of * sleeps/sleep in a cold seed bank",
       thing: "I file * in my memory bank",
       anything: "* stays/stay safe in my memory bank",
       keepsake: "the wheat in a seed bank",

@@ -39,7 +39,7 @@ pub const word = Word {
       cues: "black dark tar night boil sticky hull seal barrel pine resin smear caulk",
       phrases: "as _, with _",
       being: "* goes/go out in a night as black as pitch",
-      place: "night tars * until it's black as pitch",
+      place: "night tars * until it's/they're black as pitch",
       thing: "I seal * with hot and sticky pitch",
       anything: "I lose * in a night as black as pitch",
       keepsake: "a night as black as pitch",
