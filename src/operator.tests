@@ -91,3 +91,10 @@ test "his scenery has no word of the stock in it" {
     expect english.words(image.phrase).all(word => stock.find(word) is none)
   }
 }
+
+test "a sentence is over whatever closes around its last mark" {
+  closing = each("", "\"", "”", "'", "’", ")", "’”")
+  mark = each(".", "!", "?")
+  expect in_style_of("and so to spring{mark}{closing}", "the post") == "The post."
+  expect in_style_of("and so. To spring,{closing}", "the post") == "the post."
+}
