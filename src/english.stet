@@ -74,6 +74,12 @@ pub fn words_as_written(line: Str) -> List<Text> {
 // The parts of a line between its punctuation marks.
 pub fn clauses(line: Str) -> List<Str> { unicode.split_where(line, c => not is_in_clause(c)) }
 
+// Whether a line's last mark, inside any quotes or brackets, is one that ends a sentence.
+pub fn ends_sentence(line: Str) -> Bool {
+  (inside, _) = unicode.split_suffix_where(line, c => c is '"' | '\'' | '”' | '’' | ')' | ']')
+  inside.last_bytes(1) is "." | "!" | "?"
+}
+
 pub fn is_capitalized(text: Str) -> Bool {
   text.char_list().first() is some(c) and unicode.is_upper(c)
 }

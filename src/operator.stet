@@ -132,7 +132,7 @@ fn agree(piece: Str, is_plural: Bool) -> Text {
 // had none and its sentence is still open.
 fn in_style_of(model: Str, line: Str) -> Text {
   is_bare = model.bytes.last() is some(last) and last.is_letter()
-  is_sentence_over = model.trim_chars("\"").last_bytes(1) is "." | "!" | "?"
+  is_sentence_over = english.ends_sentence(model)
   has_capital =
     english.words_as_written(model).first() is some(first) and english.is_capitalized(first)
   var styled: Text = if has_capital or is_sentence_over { english.capitalize(line) } else { line }
