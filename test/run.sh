@@ -1,5 +1,5 @@
 #!/bin/sh
-# Writes a whole poem with the built program, $PROGRAM, and then gives it a very long line.
+# Writes a whole poem with the built program, $PROGRAM, and then gives it very long lines.
 set -eu
 
 "$PROGRAM" < "$(dirname "$0")/poem.txt" > out
@@ -11,3 +11,15 @@ test "$(grep -c 'rode 7 times' out)" = 6
   echo "in spring"
 } | "$PROGRAM" > out
 grep -q '^SPRING rode 1 time' out
+
+# A line is compared with a corrected one. That takes seconds, or minutes if it's word by word.
+long_line() { seq -f "$1%.0f" 200000 | tr '\n' ' '; echo spring; }
+{
+  echo "spring light post ring fall bank"
+  long_line a
+  echo "/meant coil"
+  sed -n 3,12p "$(dirname "$0")/poem.txt"
+  long_line b
+} > in
+timeout 40 "$PROGRAM" < in > out
+grep -q '^SPRING rode 4 times' out
