@@ -40,8 +40,9 @@ spec fn teaches(so_far: Poem, line: Line, use: Use, seat: Seat, text: Str) -> Bo
 fn resembles(text: Str, earlier_text: Str, end_word: Str) -> Bool {
   said = english.words(text)
   earlier = english.words(earlier_text)
+  heard = Set.of(earlier)
   telling = said.filter(word => word != end_word and not english.is_small(word))
-  said == earlier or telling.count(word => earlier.has(word)) * 2 > telling.size
+  said == earlier or telling.count(word => heard.has(word)) * 2 > telling.size
 }
 
 // A tie goes to the sense that's listed first, which is the commonest.
