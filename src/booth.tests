@@ -25,3 +25,8 @@ test "a blank line fills the seats that are left" (seed: Int) {
   booth.hear("", edit rng)
   expect booth.six_words() is not none and booth.names().starts_with("post ring ")
 }
+
+test "the welcome lists the stock, with each word's senses" {
+  expect welcome().contains("\n  spring  season, coil, water, leap, bounce, arise, trap\n")
+  for word in stock.words { expect welcome().contains("\n  {word.name} ") }
+}

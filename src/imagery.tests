@@ -34,6 +34,7 @@ test "a new noun or a name is known by where it stands" {
 
 test "an end word is never part of an image" {
   expect phrases("the spring rain on the lights in Spring") == ["the rain"]
+  expect phrases(each("Spring's garden", "the light’s garden")) == ["the garden"]
 }
 
 test "any text can be searched" (text: Text) {

@@ -87,6 +87,13 @@ test "space around a line or a command doesn't count, and space inside a line is
   })
 }
 
+test "a line keeps its quotes, dashes, accents and invisible characters" with scenarios {
+  scenarios.run(main, autostart: false, () => {
+    typed = "“It’s cafe\u{301}—café—wea\u{ad}ther”… 'O' SPRING \u{2764}\u{fe0f}"
+    expect final_poem(play("{six}{typed}\n"))[0] == typed
+  })
+}
+
 // Gives its input a byte at a time, and then fails, as a terminal does when it hangs up.
 shared type HangingUp { input: List<u8> }
 

@@ -33,3 +33,27 @@ test "an unfinished poem has journeys too" {
   expect text.contains("SPRING rode 1 time, in 1 sense:")
     and text.contains("BANK never got its turn.")
 }
+
+test "a correction that shows him to have repeated a sense marks his line" {
+  var so_far = poem_of(8)
+  so_far.correct(0, 0, :listed(1))
+  expect journey(so_far, 0) == """
+    SPRING rode 2 times, in 1 sense:
+       1  you  ...1 has spring               a coil of metal (as you told me)
+       8  me   ...8 has spring               a coil of metal (again)
+          Left for another ride: season, water, leap, bounce, arise, trap
+    """
+}
+
+test "a word's senses are listed with the latest line of each, whoever wrote it" {
+  expect senses(poem_of(27), 0) == """
+    SPRING
+      season      the season after winter (line 27)
+      coil        a coil of metal (line 8)
+      water       water rising from the ground (line 16)
+      leap        to jump suddenly
+      bounce      liveliness in a step
+      arise       to come from a source
+      trap        to set off a trap or a surprise
+    """
+}
