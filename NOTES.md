@@ -6,6 +6,15 @@
 - **Does "springs" count as "spring"?** No, since the rotation is to be followed exactly.
 - **What if a correction shows that a line of the operator's repeated a sense?** His line stays, as
   the spec binds only his later choices.
+- **Should a line keep its indentation?** It's dropped, so that a stray space doesn't show in the
+  poem. The alternative is to keep it, for a writer who indents on purpose.
+- **Should a correction outlive `/undo`?** It goes with its line, so a writer who takes a line back
+  to mend a typo has to correct him again. The alternative is to remember it for later guesses.
+- **Should Ctrl-C print the poem?** It stops the program at once, with no journeys. The alternative
+  is to treat it as `/quit`.
+- **When is a quoted sense really a listed one?** Only when it has that sense's name or gloss. So
+  `/meant "coiled metal"` leaves the coil free for the operator, and `/meant "coil"` after a line on
+  "post" gives "post" a new sense. The alternative is to ask the writer before accepting a new one.
 
 ## Rules that must always hold
 1. Every line ends on the word that the sestina's rotation calls for, whoever wrote it.
@@ -21,6 +30,7 @@
 - Capitals and punctuation around an end word don't matter. A hyphen separates words, so
   "half-light" ends on "light". A character that can't be seen, such as a soft hyphen, is passed
   over.
+- A line that starts with `/` is a command, and never goes into the poem.
 - Only a line's end words count as uses. If a line has one twice, the later counts.
 - If every sense of a word has been used, the operator takes the one that has waited longest.
 - The writer may repeat a sense, and the journey marks it "(again)".
@@ -30,7 +40,9 @@
 - A line that mostly repeats a corrected one is guessed to have the corrected sense.
 - The current imagery is that of the writer's last three lines that had any. Until there's some, the
   operator uses what's around the carousel. He never borrows one of the six words as an image.
-- He follows the writer in leaving off capitals and periods.
+- He follows the writer in leaving off capitals and periods, but has a capital after a finished
+  sentence.
 - A line with control characters, or that isn't UTF-8, is asked for again. A tab becomes a space,
   and space at either end of a line is dropped.
-- The exit code is 0 however early the writer leaves, and 2 for a bad option or unreadable input.
+- The exit code is 0 however early the writer leaves by `/quit` or Ctrl-D, 2 for a bad option or
+  unreadable input, and 101 if output is lost.

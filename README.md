@@ -29,18 +29,20 @@ same lines. Nothing is saved, so copy the poem from your terminal.
 | `/poem`, `/undo`, `/help` | read the poem, take back your last turn, or list the commands |
 | `/quit`, or Ctrl-D | stop early, with the poem and the journeys so far |
 
-He goes by cue words, so expect to correct about one guess in five. His lines are hand-written
-patterns, fitted around your images. Each word has a file in src/stock/, and a new one needs a file
-there and an entry in src/stock.stet.
+He goes by cue words, so if you range over a word's senses, expect to correct about two guesses in
+five. His lines are hand-written patterns, fitted around your images. Each word has a file in
+src/stock/, and a new one needs a file there and an entry in src/stock.stet.
 
 ## What's proved
 - Each stanza takes the end words of the one before in the sestina's spiral, and the envoi has all
   six.
 - The poem never holds a line that lacks the end words of its place. This is checked as each line is
   added. That the operator's lines always pass, and how a line is split into words, are only tested.
-- While the poem has room, a line of yours that has its end words goes in unchanged, the earlier
-  lines stay, and he answers any but the last. Reading that line from the terminal is only tested.
-- The operator never chooses a sense that a line has used while that word has an unused one.
+- While the poem has room, a line of yours that has its end words and doesn't start with `/` goes
+  in unchanged, the earlier lines stay, and he answers any but the last. Reading that line from the
+  terminal, which drops the space at its ends, is only tested.
+- The operator never chooses a sense that a line has used while that word has an unused one. A line
+  of yours counts in the sense that he guessed, until you correct it.
 - His line is made from a pattern of the sense that he chose, and in the envoi from the keepsakes of
   both senses. Fitting the pattern to the image, and announcing that same sense, are only tested.
 - His image is one that he found in your last three lines that had any, or scenery if none had. The
@@ -59,9 +61,10 @@ there and an entry in src/stock.stet.
   the turns that finish.
 
 ## What's only tested
-Besides what's named above: the guesses from cues, that a pattern says the sense that it's filed
-under, which sense he takes once all are used, the order of the envoi's words, the picking of the
-six words, and all that's printed, including the prompts and the journeys.
+Besides what's named above: the guesses from cues, which sense he takes once all are used, the order
+of the envoi's words, the picking of the six words, and all that's printed, including the prompts
+and the journeys. Only a reader can tell whether a pattern says the sense that it's filed under. The
+tests check that his own cues would take it that way.
 
 Random rides with corrections, typing mistakes and undos are compared with a separate model of the
 rules, in src/model.tests. It checks each prompt, each guess that follows a correction, and the
