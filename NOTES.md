@@ -1,13 +1,6 @@
 # Notes
 
 ## Open questions about the spec
-- **Does the poem have an envoi?** The spec speaks only of stanzas. A sestina traditionally closes
-  with three lines of two end words each, so this one does, in the common order 2-5, 4-3, 6-1.
-- **Does "springs" count as "spring"?** No, since the rotation is to be followed exactly.
-- **What if a correction shows that a line of the operator's repeated a sense?** His line stays, as
-  the spec binds only his later choices.
-- **Should a line keep its indentation?** It's dropped, so that a stray space doesn't show in the
-  poem. The alternative is to keep it, for a writer who indents on purpose.
 - **Should a correction outlive `/undo`?** It goes with its line, so a writer who takes a line back
   to mend a typo has to correct him again. The alternative is to remember it for later guesses.
 - **Should Ctrl-C print the poem?** It stops the program at once, with no journeys. The alternative
@@ -27,6 +20,8 @@
 
 ## Other rules
 - The writer has the odd lines, and so the first and the last.
+- The poem closes with an envoi: three lines of two end words each, in the order 2-5, 4-3, 6-1.
+- An end word has to be exact, so "springs" isn't "spring".
 - Capitals and punctuation around an end word don't matter. A hyphen separates words, so
   "half-light" ends on "light". A character that can't be seen, such as a soft hyphen, is passed
   over.
@@ -37,12 +32,13 @@
 - Only the writer's lines can be corrected. A sense in the writer's own words uses up none of the
   listed ones. A listed sense's name or gloss is that sense even in quotes, whatever its capitals
   and punctuation, and with or without an opening "a", "an", "the" or "to".
+- A correction never rewrites a line of the operator's, even if it shows that he repeated a sense.
 - A line that mostly repeats a corrected one is guessed to have the corrected sense.
 - The current imagery is that of the writer's last three lines that had any. Until there's some, the
   operator uses what's around the carousel. He never borrows one of the six words as an image.
 - He follows the writer in leaving off capitals and periods, but has a capital after a finished
   sentence.
 - A line with control characters, or that isn't UTF-8, is asked for again. A tab becomes a space,
-  and space at either end of a line is dropped.
+  and space at either end of a line is dropped, including indentation.
 - The exit code is 0 however early the writer leaves by `/quit` or Ctrl-D, 2 for a bad option or
   unreadable input, and 101 if output is lost.
