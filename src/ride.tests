@@ -228,3 +228,57 @@ test "wherever he advises a command, it reaches the word that the writer asked a
     }
   }
 }
+
+const with_typo = "My grandad mended it with one new spring"
+const mended = "My granddad mended it with one new spring"
+
+// Types each line, and returns the reply to the last.
+fn Ride.hear_all(edit self, lines: [Str]) -> Text {
+  var reply = ""
+  for line in lines { reply = @hear(line) }
+
+  reply
+}
+
+fn takes_spring_as(reply: Str, gloss: Str) -> Bool {
+  reply.starts_with("      I take your \"spring\" to mean: {gloss}.\n")
+}
+
+test "he remembers a correction when its line is taken back and mended" (seed: Int) {
+  var riding = new_ride(seed)
+  _ = riding.hear_all([with_typo, "/meant coil", "/undo"])
+  expect riding.prompt().ends_with("spring: season, coil, water, leap, bounce, arise, trap")
+  expect takes_spring_as(riding.hear(mended), "a coil of metal")
+  _ = riding.hear_all([
+    "She tied her goat to a crooked post",
+    "The apples ripen in the fall",
+    "We had a picnic on the bank",
+  ])
+
+  expect page.gloss(riding.so_far, 0, riding.so_far.lines[7].uses[0].meaning) != "a coil of metal"
+}
+
+test "of two corrected lines that were taken back, the later decides" {
+  var riding = new_ride(1)
+  _ = riding.hear_all([with_typo, "/meant coil", "/undo", mended, "/meant \"a pony's name\""])
+  for line in [with_typo, mended] {
+    expect takes_spring_as(riding.hear_all(["/undo", line]), "a pony's name")
+  }
+}
+
+test "the line that was typed last decides, whichever was corrected or taken back last" {
+  var riding = back_at_spring(with_typo, "/meant coil")
+  _ = riding.hear_all([mended, "/meant trap", "/meant 1 water"])
+  for _ in 0..each(1, 12) { _ = riding.hear("/undo") }
+
+  expect takes_spring_as(riding.hear(with_typo), "to set off a trap or a surprise")
+}
+
+test "a line that was taken back leaves no sense used, no image and no trace" (seed: Int) {
+  var riding = new_ride(seed)
+  reply = riding.hear_all([with_typo, "/meant coil", "/undo", "The lambs are born in early spring"])
+  expect takes_spring_as(reply, "the season after winter")
+  souvenir = page.souvenir(riding.so_far)
+  expect riding.so_far.lines.size == 2 and not souvenir.contains("grandad")
+  expect souvenir.contains("Left for another ride: coil, water, leap, bounce, arise, trap\n")
+}
