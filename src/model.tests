@@ -30,13 +30,17 @@ type Pick = Int where 0 <= it < 100
 type Move = write(Pick) | correct(Pick, Pick) | own_sense(Pick) | undo | mistype(Text)
 
 // One appearance of a word, in the sense that was last announced for it.
-data Heard { line: Int, word: Text, gloss: Text, is_corrected: Bool = false }
+data Heard { line: Int, word: Text, gloss: Text }
+
+// One end word of a line that the writer typed, and the gloss that they gave it, if any.
+data Typed { line: Int, text: Text, word: Text, meant: Text? = none }
 
 type Model {
   riding: Ride,
   names: List<Text>,
   lines: List<Text> = [],
   heard: List<Heard> = [],
+  typed: List<Typed> = [],  // Nothing ever leaves this list.
   openings: List<Opening> = [],
 }
 
@@ -134,11 +138,11 @@ fn mostly_repeats(line: Str, earlier: Str, end_word: Str) -> Bool {
 
 // The gloss that he should guess. The cues aren't modeled, since guess.tests has their examples.
 fn Model.guess(self, word: Str, text: Str) -> Text {
-  taught = @heard.last_where(each => {
-    each.is_corrected and each.word == word and mostly_repeats(text, @lines[each.line - 1], word)
+  taught = @typed.last_where(each => {
+    each.meant is not none and each.word == word and mostly_repeats(text, each.text, word)
   })
 
-  if taught is some(each) { return each.gloss }
+  if taught?.meant is some(gloss) { return gloss }
   :listed(sense) = guess.from_cues(stock_word(word), text).meaning else panic("cues give no other")
   senses_of(word)[sense].gloss
 }
@@ -161,6 +165,7 @@ fn Model.write(edit self, pick: Pick) {
   for word in @words_of(line) {
     gloss = between(reply, "your \"{word}\" to mean: ", ".\n")
     expect gloss == @guess(word, text)
+    @typed.push(Typed { line, text, word })
     @heard.push(Heard { line, word, gloss })
   }
 
@@ -208,8 +213,12 @@ fn Model.correct(edit self, pick: Pick, sense: Pick?) {
   expect @type_in("/meant {wrong.line} {wrong.word} {typed}")
     == "Thank you. In line {wrong.line}, \"{wrong.word}\" means: {gloss}."
   for edit each in @heard {
-    if each == wrong { each = Heard { ..wrong, gloss, is_corrected: true } }
+    if each == wrong { each.gloss = gloss }
   }
+
+  // The line that's in the poem is the last that was typed for its place.
+  at = @typed.find_last_where(each => each.line == wrong.line and each.word == wrong.word)
+  @typed[at else panic("the writer typed it")].meant = gloss
 }
 
 fn Model.undo(edit self) {
@@ -250,5 +259,21 @@ test "any ride agrees with a model of the rules" (seed: Int, moves: List<Move>) 
       expect stops[turn].trim_start().starts_with("{heard.line} ")
         and stops[turn].contains(heard.gloss)
     }
+  }
+}
+
+// Lines 5 and 9 end on the same word, so their corrections compete, in the poem and out of it.
+test "a ride that's taken back and rewritten over and over agrees with the model" (seed: Int) {
+  var rng = random.new(seed)
+  words = rng.sample(stock.words, 6)
+  var model = Model { riding: Ride(words, rng), names: words.map(word => word.name) }
+  for _ in 0..6 {
+    while model.lines.size < 10 { model.write(rng.below(4)) }
+
+    for _ in 0..3 {
+      model.correct(rng.below(100), if rng.below(4) > 0 { rng.below(100) } else { none })
+    }
+
+    for _ in 0..=rng.below(5) { model.undo() }
   }
 }
