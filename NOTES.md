@@ -1,8 +1,9 @@
 # Notes
 
 ## Open questions about the spec
-- **Should a correction outlive `/undo`?** It goes with its line, so a writer who takes a line back
-  to mend a typo has to correct him again. The alternative is to remember it for later guesses.
+- **Which decides, the line that was typed last or the correction?** The line. So if lines 1 and 23
+  are alike and both corrected, a new line like them follows line 23, even if line 1 was corrected
+  after it.
 - **Should Ctrl-C print the poem?** It stops the program at once, with no journeys. The alternative
   is to treat it as `/quit`.
 - **When is a quoted sense really a listed one?** Only when it has that sense's name or gloss. So
@@ -17,6 +18,9 @@
 4. The operator builds his line from an image in my lines, whenever he has found one.
 5. My lines stay as I wrote them, and nothing that I mistype costs me the poem.
 6. The finished poem comes with each word's journey, which shows the senses as I corrected them.
+7. Once I've corrected a line, he guesses a line much like it my way for the rest of the ride,
+   whatever I take back, until I correct him otherwise.
+8. Only lines that are in the poem use up senses.
 
 ## Other rules
 - The writer has the odd lines, and so the first and the last.
@@ -33,7 +37,10 @@
   listed ones. A listed sense's name or gloss is that sense even in quotes, whatever its capitals
   and punctuation, and with or without an opening "a", "an", "the" or "to".
 - A correction never rewrites a line of the operator's, even if it shows that he repeated a sense.
-- A line that mostly repeats a corrected one is guessed to have the corrected sense.
+- A line that mostly repeats a corrected one is guessed to have the corrected sense. If it repeats
+  several, the one that was typed last decides, whether or not it's still in the poem.
+- A line that was taken back only guides his guesses. It gives him no image, and isn't in the poem
+  or the journeys.
 - The current imagery is that of the writer's last three lines that had any. Until there's some, the
   operator uses what's around the carousel. He never borrows one of the six words as an image.
 - He follows the writer in leaving off capitals and periods, but has a capital after a finished

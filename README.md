@@ -51,8 +51,9 @@ src/stock/, and a new one needs a file there and an entry in src/stock.stet.
 - A correction replaces that one guess in a line of yours and nothing else, and he can't then choose
   the sense that you meant while he has an unused one. Working out which line and sense `/meant`
   names is only tested.
-- If your line resembles any in which you corrected that word, he guesses the sense of the latest
-  such line. What counts as resembling is only tested.
+- If your line resembles any in which you corrected that word, he guesses the sense of the one that
+  you typed last, even if you took it back. He forgets a correction only when you correct the same
+  word of the same line again. What counts as resembling is only tested.
 - `/undo` takes back your last line and any answer to it. A refused line, a refused `/meant` and any
   other command leave the poem as it was. No line that you enter ends the ride but `/quit`, or a
   blank one once the poem is finished.

@@ -1,39 +1,35 @@
 // Guesses which sense of an end word a line has, from the words around it.
 import ./english
 import ./form { Seat }
-import ./poem { Line, Meaning, Poem, Use }
+import ./memory { Lesson, Memory }
+import ./poem { Meaning, SixWords }
 import ./dictionary { Role, Sense, Word }
 
 // A guess is a hunch if nothing in the line sets its sense apart from the others.
 pub data Guess { meaning: Meaning, is_hunch: Bool }
 
 // Guesses the sense of a word in a line that has it. The writer's corrections outrank any cue.
-pub fn in_poem(so_far: Poem, seat: Seat, text: Str) -> Guess {
-  spec taught =
-    so_far.lines.last_where(line => line.uses.any(use => teaches(so_far, line, use, seat, text)))
-  claim if taught is some(line) {
-    not result.is_hunch and any use in line.uses {
-      teaches(so_far, line, use, seat, text) and result.meaning == use.meaning
-    }
+pub fn in_line(words: SixWords, taught: Memory, seat: Seat, text: Str) -> Guess {
+  spec latest = taught.lessons.last_where(lesson => applies(words, lesson, seat, text))
+  claim if latest is some(lesson) {
+    not result.is_hunch and result.meaning == lesson.meaning
   } else {
-    result == from_cues(so_far.words[seat], text)
+    result == from_cues(words[seat], text)
   }
 
-  word = so_far.words[seat]
-  for line in reverse so_far.lines {
-    for use in line.uses {
-      if use.is_corrected and use.seat == seat and resembles(text, line.text, word.name) {
-        return Guess { meaning: use.meaning, is_hunch: false }
-      }
+  word = words[seat]
+  for lesson in reverse taught.lessons {
+    if lesson.seat == seat and resembles(text, lesson.text, word.name) {
+      return Guess { meaning: lesson.meaning, is_hunch: false }
     }
   }
 
   from_cues(word, text)
 }
 
-// Whether a use in an earlier line is a correction of this word, in a line much like the text.
-spec fn teaches(so_far: Poem, line: Line, use: Use, seat: Seat, text: Str) -> Bool {
-  use.is_corrected and use.seat == seat and resembles(text, line.text, so_far.words[seat].name)
+// Whether a lesson is about this word, in a line much like the text.
+spec fn applies(words: SixWords, lesson: Lesson, seat: Seat, text: Str) -> Bool {
+  lesson.seat == seat and resembles(text, lesson.text, words[seat].name)
 }
 
 // Whether most of what a line says, apart from its end word, was also in an earlier one.

@@ -33,12 +33,12 @@ test "with nothing to go on, the commonest sense is only a hunch" {
 }
 
 test "a line like one that was corrected is read as the writer said" {
-  var so_far = Poem(List.filled(6, stock.words[0]))
+  words: SixWords = List.filled(6, stock.words[0])
   text = "April was the name of my pony, Spring"
-  so_far.add(Line { text, uses: [Use { seat: 0, meaning: :listed(0) }] })
-  so_far.correct(0, 0, :own("a name"))
+  var taught = Memory()
+  taught.learn(Lesson { turn: 1, text, seat: 0, meaning: :own("a name") })
 
-  expect in_poem(so_far, 0, "In April I rode my pony Spring").meaning == :own("a name")
-  expect in_poem(so_far, 0, "April snow melts into spring").meaning == :listed(0)
-  expect in_poem(so_far, 1, text).meaning == :listed(0)
+  expect in_line(words, taught, 0, "In April I rode my pony Spring").meaning == :own("a name")
+  expect in_line(words, taught, 0, "April snow melts into spring").meaning == :listed(0)
+  expect in_line(words, taught, 1, text).meaning == :listed(0)
 }

@@ -12,8 +12,9 @@ pub type Meaning = listed(Size) | own(Text)
 // One appearance of an end word.
 pub data Use { seat: Seat, meaning: Meaning, is_corrected: Bool = false }
 
+// `turn` numbers the writer's lines as they were typed, counting those that were taken back.
 // `borrowed` is the noun that the operator built his line from.
-pub data Line { text: Text, uses: List<Use>, borrowed: Text? = none }
+pub data Line { text: Text, uses: List<Use>, turn: Size = 0, borrowed: Text? = none }
 
 pub type Misfit = wrong_end(Seat) | missing_middle(Seat)
 

@@ -5,6 +5,7 @@ import ./correction
 import ./english
 import ./form
 import ./guess
+import ./memory { Lesson, Memory }
 import ./operator
 import ./page
 import ./poem { Line, Misfit, Poem, SixWords, Use }
@@ -20,11 +21,27 @@ pub const help = """
     /quit           get off early, with what we've written
   """
 
-pub type Ride { pub readonly so_far: Poem, rng: Rng, pub readonly is_over: Bool = false }
+pub type Ride {
+  pub readonly so_far: Poem,
+  taught: Memory,
+  turns: Size = 0,  // How many lines the writer has added, counting those that were taken back.
+  rng: Rng,
+  pub readonly is_over: Bool = false,
+}
   // The operator answers at once, so the writer is never asked for one of his lines.
   claim @so_far.lines.size == form.line_count or form.author(@so_far.lines.size) is :writer
+  // He has only been taught senses that their words can take.
+  claim knows_senses(@so_far.words, @taught)
 
-pub fn Ride.new(take words: SixWords, take rng: Rng) -> Ride { Ride { so_far: Poem(words), rng } }
+spec fn knows_senses(words: SixWords, taught: Memory) -> Bool {
+  every lesson in taught.lessons {
+    poem.is_known(words, Use { seat: lesson.seat, meaning: lesson.meaning })
+  }
+}
+
+pub fn Ride.new(take words: SixWords, take rng: Rng) -> Ride {
+  Ride { so_far: Poem(words), taught: Memory(), rng }
+}
 
 pub fn Ride.prompt(self) -> Text {
   claim never panics
@@ -72,11 +89,12 @@ spec fn is_next_line(so_far: Poem, text: Str) -> Bool {
 }
 
 // Whether the line that comes after this poem has the guessed sense for each of its end words.
-spec fn is_guessed(before: Poem, line: Line) -> Bool {
+spec fn is_guessed(before: Poem, taught: Memory, line: Line) -> Bool {
   before.lines.size < form.line_count
     and line.uses.map(use => use.seat) == form.seats(before.lines.size)
     and every use in line.uses {
-      not use.is_corrected and use.meaning == guess.in_poem(before, use.seat, line.text).meaning
+      not use.is_corrected
+        and use.meaning == guess.in_line(before.words, taught, use.seat, line.text).meaning
     }
 }
 
@@ -99,7 +117,14 @@ pub fn Ride.hear(edit self, text: Str) -> Text {
   }
 
   // Its senses are guessed with the writer's corrections in mind.
-  claim if is_next_line(before, text) { is_guessed(before, @so_far.lines[at]) }
+  claim if is_next_line(before, text) { is_guessed(before, old @taught, @so_far.lines[at]) }
+
+  // It gets a later turn than any line before it, whatever has been taken back.
+  claim if is_next_line(before, text) {
+    @turns == old @turns + 1 and @so_far.lines[at].turn == @turns
+  } else {
+    @turns == old @turns
+  }
 
   // His answer says senses that were neglected, as the poem stands after any corrections.
   claim if is_next_line(before, text) and at + 1 < form.line_count {
@@ -116,6 +141,16 @@ pub fn Ride.hear(edit self, text: Str) -> Text {
   claim if request is some(words)
       and correction.understand(before, words) returns :change(spot, meaning) {
     @so_far.is_correction_of(before, spot.at, spot.position, meaning)
+  }
+
+  // He learns from each correction, and nothing else changes what he has learned.
+  claim if request is some(words)
+      and correction.understand(before, words) returns :change(spot, meaning) {
+    line = before.lines[spot.at]
+    seat = line.uses[spot.position].seat
+    @taught.has_learned(old @taught, Lesson { turn: line.turn, text: line.text, seat, meaning })
+  } else {
+    @taught == old @taught
   }
 
   // Anything else leaves the poem as it was, including a line or a /meant that's refused.
@@ -147,7 +182,8 @@ pub fn Ride.hear(edit self, text: Str) -> Text {
     return @explain(reason)
   }
 
-  var reply = add_writers_line(edit @so_far, text)
+  @turns += 1
+  var reply = add_writers_line(edit @so_far, @taught, text, @turns)
   if not @so_far.is_finished() {
     reply.add("\n\n{add_operators_line(edit @so_far, edit @rng)}")
   }
@@ -213,7 +249,9 @@ fn Ride.correct(edit self, request: Str) -> Text {
   match correction.understand(@so_far, request) {
     :change(spot, meaning) => {
       @so_far.correct(spot.at, spot.position, meaning)
-      seat = @so_far.lines[spot.at].uses[spot.position].seat
+      line = @so_far.lines[spot.at]
+      seat = line.uses[spot.position].seat
+      @taught.learn(Lesson { turn: line.turn, text: line.text, seat, meaning })
       gloss = page.gloss(@so_far, seat, meaning)
       "Thank you. In line {spot.at + 1}, \"{@so_far.words[seat].name}\" means: {gloss}."
     }
@@ -236,17 +274,19 @@ fn Ride.explain(self, reason: Misfit) -> Text {
   }
 }
 
-fn add_writers_line(edit so_far: Poem, text: Str) -> Text {
+fn add_writers_line(edit so_far: Poem, taught: Memory, text: Str, turn: Size) -> Text {
   require so_far.lines.size < form.line_count and form.author(so_far.lines.size) is :writer
+  proved require knows_senses(so_far.words, taught)
   claim so_far.words == (old so_far).words and so_far.lines.size == (old so_far).lines.size + 1
   claim so_far.lines[..so_far.lines.size - 1] == (old so_far).lines
   claim so_far.lines[so_far.lines.size - 1].text == text
-  claim is_guessed(old so_far, so_far.lines[so_far.lines.size - 1])
+  claim so_far.lines[so_far.lines.size - 1].turn == turn
+  claim is_guessed(old so_far, taught, so_far.lines[so_far.lines.size - 1])
 
   at = so_far.lines.size
   var uses = List<Use>(), remarks = List<Text>()
   for seat in form.seats(at) {
-    guessed = guess.in_poem(so_far, seat, text)
+    guessed = guess.in_line(so_far.words, taught, seat, text)
     uses.push(Use { seat, meaning: guessed.meaning })
     opening = if guessed.is_hunch { "It's only a hunch, but I" } else { "I" }
     gloss = page.gloss(so_far, seat, guessed.meaning)
@@ -256,7 +296,7 @@ fn add_writers_line(edit so_far: Poem, text: Str) -> Text {
     }
   }
 
-  so_far.add(Line { text, uses }) catch _ { panic("the line was found to fit") }
+  so_far.add(Line { text, uses, turn }) catch _ { panic("the line was found to fit") }
   remarks.join("\n")
 }
 
