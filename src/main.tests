@@ -1,6 +1,6 @@
 // These tests run the real main on a simulated machine.
 import system { FakeEnv, FakeLog, FakeStdout }
-import server/scenarios { run_command }
+import server/scenarios { HostProcess, becomes_true, run_command, start_command }
 import ./stock
 
 const whole_poem: [u8] = embed "../test/poem.txt"
@@ -113,4 +113,37 @@ test "input that fails in the middle of a ride still ends with the poem"
     with Env = FakeEnv {}, Log = FakeLog {}, Console, Stdout = FakeStdout {} {
   with Stdin = HangingUp { input: concat([six, "O spring\n"]) } { expect main() == 2 }
   expect final_poem(Stdout.out.utf8_lossy()).first() == "O spring"
+}
+
+// Types on a terminal, and waits until the program asks for more.
+fn start_typing(keys: Str, prompt: Str) -> HostProcess {
+  app = start_command("--seed 1", has_terminal: true)
+  app.type_text(keys)
+  expect becomes_true(1s, () => app.stdout().contains(prompt))
+  app
+}
+
+fn interrupt(app: HostProcess) -> Text {
+  app.signal(:int)
+  expect app.wait_for_exit(1s) == 130 and app.stderr() == ""
+  app.stdout()
+}
+
+test "Ctrl-C hands over the poem, without a half-typed line" with scenarios {
+  scenarios.run(main, autostart: false, () => {
+    typed = "My grandad mended it with one new spring"
+    output = interrupt(start_typing("{six}{typed}\nhalf a li", "Line 3 is yours"))
+    lines = final_poem(output)
+    expect lines.size == 2 and lines[0] == typed and output.contains("BANK never got its turn.")
+  })
+}
+
+test "Ctrl-C before the first line just stops" with scenarios {
+  scenarios.run(main, autostart: false, () => {
+    for (keys, prompt) in [("post\n", "So far: post."), (six, "Line 1 is yours")] {
+      app = start_typing(keys, prompt)
+      shown = app.stdout()
+      expect interrupt(app) == shown
+    }
+  })
 }
