@@ -1,5 +1,6 @@
 // These tests run the real main on a simulated machine.
 import system { FakeEnv, FakeLog, FakeStdout }
+import tasks
 import server/scenarios { HostProcess, becomes_true, run_command, start_command }
 import ./stock
 
@@ -145,5 +146,64 @@ test "Ctrl-C before the first line just stops" with scenarios {
       shown = app.stdout()
       expect interrupt(app) == shown
     }
+  })
+}
+
+type Exit = quit | ctrl_d | ctrl_c
+type Turns = Int where 0 <= it <= 20
+type Aside = nothing | undo | correct | mistype
+
+test "however and whenever the writer leaves, all that follows is the poem so far" (
+  turns: Turns,
+  aside: Aside,
+  exit: Exit,
+  has_terminal: Bool,
+) with scenarios {
+  scenarios.run(main, autostart: false, () => {
+    lines = whole_poem.utf8_lossy().lines()[1..].map(line => copy line)
+    var typed = copy lines[..turns]
+    match aside {
+      :nothing => {}
+      :undo => typed.push("/undo")
+      :correct => typed.push("/meant spring coil")
+      :mistype => typed.push("oops")
+    }
+
+    var riding = Ride(stock.words[..6], random.new(1)), shown = ""
+    app = start_command("--seed 1", has_terminal: has_terminal)
+    app.type_text(six)
+    for line in typed {
+      shown.add("{riding.prompt()}\n{riding.hear(line)}\n\n")
+      app.type_text("{line}\n")
+    }
+
+    shown.add("{riding.prompt()}\n")
+    expect becomes_true(1s, () => app.stdout().ends_with(shown))
+    at = app.stdout().size
+    var expected = if riding.so_far.lines.is_empty() {
+      ""
+    } else {
+      "{page.souvenir(riding.so_far)}\n"
+    }
+
+    match exit {
+      :quit => {
+        app.type_text("/quit\n")
+        expected = "Mind the step.\n\n{expected}"
+      }
+      :ctrl_d => app.close_input()
+      :ctrl_c => {
+        // This is the next line of the poem, but for its Enter.
+        app.type_text(lines.get(riding.so_far.lines.size.ceil_div(2)) else "")
+        _ = tasks.sleep(10ms)
+        app.signal(:int)
+
+        // A terminal shows the half-typed line, so the poem needs a fresh one.
+        if has_terminal and expected != "" { expected = "\n{expected}" }
+      }
+    }
+
+    expect app.wait_for_exit(1s) == if exit is :ctrl_c { 130 } else { 0 }
+    expect app.stdout()[at..] == expected and app.stderr() == ""
   })
 }
