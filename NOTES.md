@@ -4,8 +4,6 @@
 - **Which decides, the line that was typed last or the correction?** The line. So if lines 1 and 23
   are alike and both corrected, a new line like them follows line 23, even if line 1 was corrected
   after it.
-- **Should Ctrl-C print the poem?** It stops the program at once, with no journeys. The alternative
-  is to treat it as `/quit`.
 - **When is a quoted sense really a listed one?** Only when it has that sense's name or gloss. So
   `/meant "coiled metal"` leaves the coil free for the operator, and `/meant "coil"` after a line on
   "post" gives "post" a new sense. The alternative is to ask the writer before accepting a new one.
@@ -21,6 +19,7 @@
 7. Once I've corrected a line, he guesses a line much like it my way for the rest of the ride,
    whatever I take back, until I correct him otherwise.
 8. Only lines that are in the poem use up senses.
+9. Leaving by `/quit`, Ctrl-D or Ctrl-C gives me every line of the poem so far.
 
 ## Other rules
 - The writer has the odd lines, and so the first and the last.
@@ -47,5 +46,7 @@
   sentence.
 - A line with control characters, or that isn't UTF-8, is asked for again. A tab becomes a space,
   and space at either end of a line is dropped, including indentation.
+- Ctrl-C leaves out a half-typed line, and with no line in the poem it prints nothing. A second
+  Ctrl-C stops the program without waiting for the poem.
 - The exit code is 0 however early the writer leaves by `/quit` or Ctrl-D, 2 for a bad option or
-  unreadable input, and 101 if output is lost.
+  unreadable input, and 101 if output is lost. After Ctrl-C it ends by SIGINT, so a shell says 130.

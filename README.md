@@ -27,7 +27,7 @@ same lines. Nothing is saved, so copy the poem from your terminal.
 | `/meant "a pony's name"` | give a sense that he doesn't know |
 | `/senses`, `/senses spring` | see what a word's senses mean, and where they were used |
 | `/poem`, `/undo`, `/help` | read the poem, take back your last turn, or list the commands |
-| `/quit`, or Ctrl-D | stop early, with the poem and the journeys so far |
+| `/quit`, Ctrl-D or Ctrl-C | stop early, with the poem and the journeys so far |
 
 He goes by cue words, so if you range over a word's senses, expect to correct about two guesses in
 five. His lines are hand-written patterns, fitted around your images. Each word has a file in
@@ -63,9 +63,9 @@ src/stock/, and a new one needs a file there and an entry in src/stock.stet.
 
 ## What's only tested
 Besides what's named above: the guesses from cues, which sense he takes once all are used, the order
-of the envoi's words, the picking of the six words, and all that's printed, including the prompts
-and the journeys. Only a reader can tell whether a pattern says the sense that it's filed under. The
-tests check that his own cues would take it that way.
+of the envoi's words, the picking of the six words, that each way of leaving gives you the poem, and
+all that's printed, including the prompts and the journeys. Only a reader can tell whether a pattern
+says the sense that it's filed under. The tests check that his own cues would take it that way.
 
 Random rides with corrections, typing mistakes and undos are compared with a separate model of the
 rules, in src/model.tests. It checks each prompt, each guess that follows a correction, and the

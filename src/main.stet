@@ -2,6 +2,8 @@
 import cli
 import io
 import random { Rng }
+import sockets
+import tasks
 import unicode
 import ./booth { Booth }
 import ./page
@@ -17,11 +19,15 @@ Options is cli.Cli { seed as "--seed N" }
 
 fn say(text: Str) { Console.print("{text}\n") }
 
-// Asks until it gets a line that's safe to print back. Returns none at the end of the input.
+// Asks until it gets a line that's safe to print back. Returns none at the end of the input, or
+// after Ctrl-C.
 fn ask(edit input: io.Reader, prompt: Str) -> Text? {
   loop {
     Console.print(prompt)
-    bytes = try input.read_line()
+    bytes = try (input.read_line() catch io.Error { reason: :canceled, .. } { none })
+
+    // Input that's always ready is read without a wait, and only a wait would notice Ctrl-C.
+    if not tasks.yield_now() { return none }
     if bytes.utf8() is some(raw) {
       text = raw.replace("\t", " ")
       if not text.char_list().any(c => c.is_unsafe_to_print()) { return unicode.trim(text) }
@@ -52,6 +58,21 @@ fn go_round(edit input: io.Reader, edit riding: Ride) {
   }
 }
 
+fn ride_and_print(edit input: io.Reader, take start: Ride) -> u8 {
+  var riding = start, exit_code: u8 = 0
+  say("\nHold tight! {ride.help}")
+  go_round(edit input, edit riding) catch e { exit_code = io.report(2, "carousel: {e}") }
+
+  // However the ride ended, the writer gets what was written.
+  if not riding.so_far.lines.is_empty() {
+    // After Ctrl-C, a terminal's cursor is still on the half-typed line.
+    if tasks.is_canceled() and Terminal.is_terminal(:input) { Console.print("") }
+    Console.print(page.souvenir(riding.so_far))
+  }
+
+  exit_code
+}
+
 fn main() -> u8 {
   options = cli.read<Options>("carousel") catch e { return cli.report(e) }
   var rng = random.new(options.seed else Random.below(Int.max_value()))
@@ -60,11 +81,9 @@ fn main() -> u8 {
   picked = pick_words(edit input, edit rng) catch e { return io.report(2, "carousel: {e}") }
   words = picked else return 0
 
-  say("\nHold tight! {ride.help}")
-  var riding = Ride(words, rng), exit_code: u8 = 0
-  go_round(edit input, edit riding) catch e { exit_code = io.report(2, "carousel: {e}") }
-
-  // However the ride ended, the writer gets what was written.
-  if not riding.so_far.lines.is_empty() { Console.print(page.souvenir(riding.so_far)) }
+  // He takes as long as he needs to print the poem, though a second Ctrl-C stops him at once.
+  (exit_code, received) =
+    sockets.until_signal([:int], forever, () => ride_and_print(edit input, Ride(words, rng)))
+  if received is some(signal) { Signals.exit_with_signal(signal) }
   exit_code
 }

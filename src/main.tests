@@ -111,7 +111,10 @@ HangingUp is Stdin {
 }
 
 test "input that fails in the middle of a ride still ends with the poem"
-    with Env = FakeEnv {}, Log = FakeLog {}, Console, Stdout = FakeStdout {} {
+    with Env = FakeEnv {},
+      Log = FakeLog {},
+      Console, Stdout = FakeStdout {},
+      Signals = sockets.FakeSignals.new() {
   with Stdin = HangingUp { input: concat([six, "O spring\n"]) } { expect main() == 2 }
   expect final_poem(Stdout.out.utf8_lossy()).first() == "O spring"
 }

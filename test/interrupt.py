@@ -1,6 +1,6 @@
 #!/usr/bin/env python3
 # Presses Ctrl-C and Ctrl-D on a real terminal, with the built program, $PROGRAM.
-import os, pty, signal
+import os, pty, signal, subprocess
 
 SIX = b"spring light post ring fall bank\n"
 LINE = b"My grandad mended it with one new spring\n"
@@ -27,7 +27,6 @@ def read(terminal, until=None):
 def leave(keys, prompt, last_keys):
     child, terminal = pty.fork()
     if child == 0:
-        signal.signal(signal.SIGINT, signal.SIG_DFL)
         os.execv(os.environ["PROGRAM"], ["carousel", "--seed", "1"])
     read(terminal, b"press Enter and I'll pick.")
     os.write(terminal, keys)
@@ -38,6 +37,7 @@ def leave(keys, prompt, last_keys):
 
 
 signal.alarm(60)
+signal.signal(signal.SIGINT, signal.SIG_DFL)  # In a background job it starts out ignored.
 poem, code = leave(SIX + LINE, b"notice, finish\r\n", CTRL_D)
 assert code == 0 and LINE.strip() in poem and b"THE JOURNEYS" in poem, (poem, code)
 
@@ -48,3 +48,11 @@ for half_typed in [b"half a li", b"half a post" + CTRL_D]:
 
 assert leave(b"post\n", b"So far: post.", CTRL_C) == (b"", -signal.SIGINT)
 assert leave(SIX, b"Line 1 is yours.", CTRL_C) == (b"", -signal.SIGINT)
+
+# Input that's always ready doesn't keep Ctrl-C waiting: the /undo at its end is never reached.
+with open("in", "wb") as file:
+    file.write(SIX + LINE + b"oops\n" * 1_000_000 + b"/undo\n")
+busy = subprocess.Popen([os.environ["PROGRAM"]], stdin=open("in"), stdout=subprocess.PIPE)
+read(busy.stdout.fileno(), b"Not quite")
+busy.send_signal(signal.SIGINT)
+assert b"THE JOURNEYS" in busy.communicate()[0] and busy.returncode == -signal.SIGINT
