@@ -282,3 +282,16 @@ test "a line that was taken back leaves no sense used, no image and no trace" (s
   expect riding.so_far.lines.size == 2 and not souvenir.contains("grandad")
   expect souvenir.contains("Left for another ride: coil, water, leap, bounce, arise, trap\n")
 }
+
+test "a sense of the writer's own comes with a warning, and a listed one doesn't" {
+  var riding = new_ride(1)
+  expect riding.hear_all([with_typo, "/meant \"coiled metal\""]).lines() == [
+    "Thank you. In line 1, \"spring\" means: coiled metal.",
+    "That's a sense of your own, so I may still use: season, coil, water, leap, bounce, arise, trap.",
+    "If you meant one of those, type /meant 1 spring and its name.",
+  ]
+
+  expect riding.hear(each("/meant 1 spring coil", "/meant \"a coil\""))
+    == "Thank you. In line 1, \"spring\" means: a coil of metal."
+  expect page.unused_names(riding.so_far, 0) == "season, water, leap, bounce, arise, trap"
+}
