@@ -210,8 +210,8 @@ fn Model.correct(edit self, pick: Pick, sense: Pick?) {
     gloss = senses[choice % senses.size].gloss
   }
 
-  expect @type_in("/meant {wrong.line} {wrong.word} {typed}")
-    == "Thank you. In line {wrong.line}, \"{wrong.word}\" means: {gloss}."
+  command = "/meant {wrong.line} {wrong.word}"
+  reply = @type_in("{command} {typed}")
   for edit each in @heard {
     if each == wrong { each.gloss = gloss }
   }
@@ -219,6 +219,15 @@ fn Model.correct(edit self, pick: Pick, sense: Pick?) {
   // The line that's in the poem is the last that was typed for its place.
   at = @typed.find_last_where(each => each.line == wrong.line and each.word == wrong.word)
   @typed[at else panic("the writer typed it")].meant = gloss
+
+  var expected = "Thank you. In line {wrong.line}, \"{wrong.word}\" means: {gloss}."
+  if sense is none {
+    free = @unused(wrong.word).join(", ")
+    expected.add("\nThat's a sense of your own, so I may still use: {free}.")
+    expected.add("\nIf you meant one of those, type {command} and its name.")
+  }
+
+  expect reply == expected
 }
 
 fn Model.undo(edit self) {
