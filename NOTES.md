@@ -4,9 +4,6 @@
 - **Which decides, the line that was typed last or the correction?** The line. So if lines 1 and 23
   are alike and both corrected, a new line like them follows line 23, even if line 1 was corrected
   after it.
-- **When is a quoted sense really a listed one?** Only when it has that sense's name or gloss. So
-  `/meant "coiled metal"` leaves the coil free for the operator, and `/meant "coil"` after a line on
-  "post" gives "post" a new sense. The alternative is to ask the writer before accepting a new one.
 
 ## Rules that must always hold
 1. Every line ends on the word that the sestina's rotation calls for, whoever wrote it.
@@ -35,6 +32,8 @@
 - Only the writer's lines can be corrected. A sense in the writer's own words uses up none of the
   listed ones. A listed sense's name or gloss is that sense even in quotes, whatever its capitals
   and punctuation, and with or without an opening "a", "an", "the" or "to".
+- He never guesses what a sense in the writer's own words means, or asks. He follows his thanks with
+  the word's unused senses, if it has any, and the command that would name one of them.
 - A correction never rewrites a line of the operator's, even if it shows that he repeated a sense.
 - A line that mostly repeats a corrected one is guessed to have the corrected sense. If it repeats
   several, the one that was typed last decides, whether or not it's still in the poem.

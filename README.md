@@ -24,7 +24,7 @@ same lines. Nothing is saved, so copy the poem from your terminal.
 |-|-|
 | `/meant coil` | correct his guess about your last line. `/meant` alone lists the senses |
 | `/meant 1 coil`, `/meant spring coil` | correct line 1, or your latest "spring" |
-| `/meant "a pony's name"` | give a sense that he doesn't know |
+| `/meant "a pony's name"` | give a sense that he doesn't know. He says which listed ones he may still use |
 | `/senses`, `/senses spring` | see what a word's senses mean, and where they were used |
 | `/poem`, `/undo`, `/help` | read the poem, take back your last turn, or list the commands |
 | `/quit`, Ctrl-D or Ctrl-C | stop early, with the poem and the journeys so far |

@@ -8,7 +8,7 @@ import ./guess
 import ./memory { Lesson, Memory }
 import ./operator
 import ./page
-import ./poem { Line, Misfit, Poem, SixWords, Use }
+import ./poem { Line, Meaning, Misfit, Poem, SixWords, Use }
 
 pub const help = """
   Type a line that ends on the word I ask for, or one of these:
@@ -252,8 +252,7 @@ fn Ride.correct(edit self, request: Str) -> Text {
       line = @so_far.lines[spot.at]
       seat = line.uses[spot.position].seat
       @taught.learn(Lesson { turn: line.turn, text: line.text, seat, meaning })
-      gloss = page.gloss(@so_far, seat, meaning)
-      "Thank you. In line {spot.at + 1}, \"{@so_far.words[seat].name}\" means: {gloss}."
+      @acknowledge(spot.at, seat, meaning)
     }
     :list_senses(spots) => {
       lists = spots.map(spot => {
@@ -265,6 +264,21 @@ fn Ride.correct(edit self, request: Str) -> Text {
       lists.join("\n")
     }
   }
+}
+
+// He can't tell whether the writer's own words mean a listed sense, so he says which are still
+// free.
+fn Ride.acknowledge(self, at: Size, seat: form.Seat, meaning: Meaning) -> Text {
+  name = @so_far.words[seat].name
+  gloss = page.gloss(@so_far, seat, meaning)
+  thanks = "Thank you. In line {at + 1}, \"{name}\" means: {gloss}."
+  unused = page.unused_names(@so_far, seat)
+  if meaning is :listed(_) or unused.is_empty() { return thanks }
+  """
+    {thanks}
+    That's a sense of your own, so I may still use: {unused}.
+    If you meant one of those, type /meant {at + 1} {name} and its name.
+    """
 }
 
 fn Ride.explain(self, reason: Misfit) -> Text {

@@ -175,6 +175,7 @@ test "a ride goes on when its words run out of senses" (seed: Int) {
   for _ in 0..4 { _ = riding.hear(riding.needed()) }
 
   expect riding.prompt() == "Line 9 is yours. End on FALL."
+  expect riding.hear("/meant 1 \"a pony\"") == "Thank you. In line 1, \"spring\" means: a pony."
   for _ in 4..20 { _ = riding.hear(riding.needed()) }
 
   expect riding.so_far.is_finished()
@@ -205,7 +206,7 @@ test "his advice on an earlier line corrects that line, and not the last" {
   _ = riding.hear("April, and spring")
   _ = riding.hear("a letter in the post")
   advice = riding.hear(each("/meant 1", "/meant spring pony"))
-  expect riding.follow_advice(advice)
+  expect riding.follow_advice(advice).lines()[0]
     == "Thank you. In line 1, \"spring\" means: a racehorse's name."
 }
 
