@@ -296,3 +296,22 @@ test "a sense of the writer's own comes with a warning, and a listed one doesn't
     == "Thank you. In line 1, \"spring\" means: a coil of metal."
   expect page.unused_names(riding.so_far, 0) == "season, water, leap, bounce, arise, trap"
 }
+
+test "he spells a name as the writer did, and keeps a hyphen" (seed: Int) {
+  for (typed, image) in [
+    ("I walked with Daisy in the spring", "Daisy"),
+    ("I met Robin in the spring", "Robin"),
+    ("I walked beside the Thames in spring", "the Thames"),
+    ("I lost my T-shirt in the spring", "my T-shirt"),
+    ("the half-moon rises in the spring", "the half-moon"),
+    ("Daisies open in the spring", "the daisies"),
+    ("I SAW THE HORSE IN SPRING", "the horse"),
+    ("We Walked Beside The River In Spring", "the river"),
+  ] {
+    var riding = new_ride(seed)
+    _ = riding.hear(typed)
+    answer = riding.so_far.lines[1].text
+    expect answer.contains(image) or answer.starts_with(english.capitalize(image))
+    expect not answer.lower_ascii().contains("the {image.lower_ascii()}")
+  }
+}
