@@ -1,3 +1,5 @@
+import random
+
 fn phrases(text: Str) -> List<Text> {
   in_line(text, ["spring", "light"].map(word => copy word)).map(image => image.phrase)
 }
@@ -39,4 +41,72 @@ test "an end word is never part of an image" {
 
 test "any text can be searched" (text: Text) {
   expect in_line(text, []).all(image => not image.phrase.is_empty())
+}
+
+// One word of a drawn line, and what was typed before it.
+data Piece { gap: Text, word: Text }
+
+const vocabulary = """
+  the The THE a A an its my My her with With to in and I old Old cold half Half T t shirt Shirt moon
+  daisy Daisy DAISY robin Robin rose Rose Danube tuba Tuba iPhone Élise Anna's mother Mother crows
+  """
+
+// The ticket's rule, for a line that's known piece by piece.
+fn is_named(line: [Piece], at: Int) -> Bool {
+  at > 0
+    and not line[at].gap.starts_with(".")
+    and not line[at].gap.starts_with("!")
+    and line[at].word.char_list().any(c => unicode.is_upper(c))
+    and line.any(piece => unicode.is_lower(piece.word.char_list()[0]))
+}
+
+// Whether a phrase is a fair way to borrow these words of the line.
+fn is_fair_copy(phrase: Str, line: [Piece], first: Int, last: Int) -> Bool {
+  var rest = phrase, has_name = false
+  for at in reverse first..=last {
+    piece = line[at]
+    borrowed = rest.last_bytes(piece.word.size)
+    has_name = has_name or is_named(line, at)
+    if unicode.lower(borrowed) != unicode.lower(piece.word) { return false }
+    if is_named(line, at) and borrowed != piece.word { return false }
+    rest = rest[..rest.size - borrowed.size]
+    if at > first {
+      rest = rest.strip_suffix(if piece.gap == "-" { "-" } else { " " }) else return false
+    }
+  }
+
+  rest == "" or (rest == "the " and not has_name)
+}
+
+test "any image keeps its names' capitals and its hyphens, and no name gains a \"the\"" (
+  seed: Int,
+) {
+  var rng = random.new(seed)
+  words = vocabulary.words().list()
+  gaps = [" ", " ", " ", " ", " ", "-", "-", " - ", "--", ", ", ". ", "!” "]
+  for _ in 0..20 {
+    line = List.filled_by(1 + rng.below(7), _ => Piece {
+      gap: gaps[rng.below(gaps.size)],
+      word: words[rng.below(words.size)],
+    })
+
+    text = line.map(piece => piece.gap + piece.word).join("")
+    for image in in_line(text, []) {
+      var is_fair = false
+      for last, piece in line {
+        if unicode.lower(piece.word) != image.noun { continue }
+        for first in 0..=last {
+          is_fair = is_fair or is_fair_copy(image.phrase, line, first, last)
+        }
+      }
+
+      if not is_fair { panic("\"{text}\" gave \"{image.phrase}\"") }
+    }
+  }
+}
+
+test "a name is borrowed as a name, whatever else its word can be" {
+  name: Text = each("Maria", "Daisy", "Robin", "Rose", "Dawn", "Rivers", "McCoy", "NASA", "Mother")
+  frame = each("I walked with # in", "I wrote to # in", "Today, # sang in", "and so. But # sang in")
+  expect phrases(frame.replace("#", name)) == [name]
 }
