@@ -4,6 +4,8 @@
 - **Which decides, the line that was typed last or the correction?** The line. So if lines 1 and 23
   are alike and both corrected, a new line like them follows line 23, even if line 1 was corrected
   after it.
+- **Does quoted speech start a new sentence?** Not by the one rule for names, so in `She said, "The
+  river is high"` he keeps the capital of "The river".
 
 ## Rules that must always hold
 1. Every line ends on the word that the sestina's rotation calls for, whoever wrote it.
@@ -41,6 +43,12 @@
   or the journeys.
 - The current imagery is that of the writer's last three lines that had any. Until there's some, the
   operator uses what's around the carousel. He never borrows one of the six words as an image.
+- A word with a capital anywhere in it, in the middle of a sentence, is a name, so long as some word
+  of that line starts in lower case. A sentence starts with each line, and after `.`, `!` or `?`,
+  though not after Mr., Mrs., Ms., Dr. or St.
+- He keeps a name's capitals, and gives it no "the" that the writer didn't, so "a Ford" stays
+  "a Ford". Names that stand together are borrowed together, as in "London Bridge".
+- Where he borrows two words that the writer joined by a hyphen, he keeps the hyphen.
 - He follows the writer in leaving off capitals and periods, but has a capital after a finished
   sentence.
 - A line with control characters, or that isn't UTF-8, is asked for again. A tab becomes a space,

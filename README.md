@@ -30,8 +30,11 @@ same lines. Nothing is saved, so copy the poem from your terminal.
 | `/quit`, Ctrl-D or Ctrl-C | stop early, with the poem and the journeys so far |
 
 He goes by cue words, so if you range over a word's senses, expect to correct about two guesses in
-five. His lines are hand-written patterns, fitted around your images. Each word has a file in
-src/stock/, and a new one needs a file there and an entry in src/stock.stet.
+five. His lines are hand-written patterns, fitted around your images. He keeps your hyphens and the
+capitals of your names, but he may still pick an odd image, such as "the fastest". He knows a name
+only by a capital in the middle of a sentence, so a Daisy who opens one becomes "the daisy".
+
+Each word has a file in src/stock/, and a new one needs a file there and an entry in src/stock.stet.
 
 ## What's proved
 - Each stanza takes the end words of the one before in the sestina's spiral, and the envoi has all
@@ -68,5 +71,6 @@ all that's printed, including the prompts and the journeys. Only a reader can te
 says the sense that it's filed under. The tests check that his own cues would take it that way.
 
 Random rides with corrections, typing mistakes and undos are compared with a separate model of the
-rules, in src/model.tests. It checks each prompt, each guess that follows a correction, and the
-sense and image of each of his lines.
+rules, in src/model.tests. It checks each prompt, each reply to a correction, each guess that follows
+one, and the sense and image of each of his lines. The spelling of names and hyphenated words is
+tested on random lines, and test/interrupt.py presses Ctrl-C on a real terminal.

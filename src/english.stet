@@ -26,6 +26,9 @@ const other_small_words = word_set("""
   them has have had there here all still now just only again up down out off away once always
   """)
 
+// The period after one of these doesn't end a sentence.
+const titles = word_set("Mr Mrs Ms Dr St")
+
 pub fn word_set(text: Str) -> Set<Text> { Set.of(text.words().map(word => copy word)) }
 
 // Whether a word only holds a sentence together, and says nothing of its subject.
@@ -60,8 +63,7 @@ pub fn is_form_of(word: Str, root: Str) -> Bool {
 pub fn words(line: Str) -> List<Text> { words_as_written(line).map(word => unicode.lower(word)) }
 
 pub fn words_as_written(line: Str) -> List<Text> {
-  visible = unicode.split_where(line, c => unicode.is_default_ignorable(c)).join("")
-  plain = visible.replace("’", "'")
+  plain = as_seen(line)
   var found = List<Text>()
   for piece in unicode.split_where(plain, c => not is_in_word(c)) {
     word = piece.trim_chars("'")
@@ -71,8 +73,38 @@ pub fn words_as_written(line: Str) -> List<Text> {
   found
 }
 
-// The parts of a line between its punctuation marks.
-pub fn clauses(line: Str) -> List<Str> { unicode.split_where(line, c => not is_in_clause(c)) }
+fn as_seen(line: Str) -> Text {
+  unicode.split_where(line, c => unicode.is_default_ignorable(c)).join("").replace("’", "'")
+}
+
+// A word as it was written. Its joint comes between it and the word before: a space, a hyphen or a
+// title's period.
+pub data Token { joint: Text, text: Text, is_name: Bool }
+
+// The words of a line, in the parts that its punctuation marks divide it into. A word with a
+// capital in the middle of a sentence is a name, so long as some word of the line starts in lower
+// case.
+pub fn clauses(line: Str) -> List<List<Token>> {
+  written = words_as_written(line)
+  has_lower = written.any(word => unicode.is_lower(word.char_list()[0]))
+  plain = as_seen(line)
+  var rest: Str = plain, found = List<List<Token>>()
+  for at, text in written {
+    (gap, some(after)) = rest.cut_text(text) else panic("the line has its words in order")
+    rest = after
+    follows_title = at > 0 and titles.has(written[at - 1]) and gap.trim_end() == "."
+    marks = if follows_title { List<Char>() } else { gap.char_list() }
+    if at == 0 or not marks.all(c => is_in_clause(c)) { found.push([]) }
+    opens_sentence = at == 0 or marks.any(c => c is '.' | '!' | '?')
+    found[found.size - 1].push(Token {
+      joint: if follows_title { ". " } else if gap.trim_chars("'") == "-" { "-" } else { " " },
+      text,
+      is_name: has_lower and not opens_sentence and unicode.lower(text) != text,
+    })
+  }
+
+  found
+}
 
 // Whether a line's last mark, inside any quotes or brackets, is one that ends a sentence.
 pub fn ends_sentence(line: Str) -> Bool {
@@ -93,9 +125,7 @@ fn is_in_word(c: Char) -> Bool {
   unicode.is_letter(c) or unicode.is_digit(c) or is_accent(c) or c == '\''
 }
 
-fn is_in_clause(c: Char) -> Bool {
-  is_in_word(c) or c.is_space() or c is '’' | '-' or unicode.is_default_ignorable(c)
-}
+fn is_in_clause(c: Char) -> Bool { c.is_space() or c is '\'' | '-' }
 
 fn is_accent(c: Char) -> Bool { unicode.category(c) is :nonspacing_mark | :spacing_mark }
 

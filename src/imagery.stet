@@ -1,6 +1,6 @@
 // Finds the images in a line, worded so that the operator can set them in a line of his own.
 import unicode
-import ./english { word_set }
+import ./english { Token, word_set }
 import ./nouns { Kind }
 
 // For "a rusty gate", the noun is "gate" and the phrase is "the rusty gate".
@@ -28,9 +28,9 @@ pub fn in_line(text: Str, end_words: [Text]) -> List<Image> {
   }
 
   var found = List<Image>()
-  for part in english.clauses(text) {
-    clause = Clause { written: english.words_as_written(part), end_words }
-    for at in 0..clause.written.size {
+  for tokens in english.clauses(text) {
+    clause = Clause { tokens, end_words }
+    for at in 0..tokens.size {
       if clause.image_at(at) is some(image) { found.push(image) }
     }
   }
@@ -38,10 +38,12 @@ pub fn in_line(text: Str, end_words: [Text]) -> List<Image> {
   found
 }
 
-type Clause { written: List<Text>, end_words: [Text] }
+type Clause { tokens: [Token], end_words: [Text] }
 
 // The word at a position in lower case, or "" beyond either end of the clause.
-fn Clause.word(self, at: Int) -> Text { unicode.lower(@written.get(at) else "") }
+fn Clause.word(self, at: Int) -> Text { unicode.lower(@tokens.get(at)?.text else "") }
+
+fn Clause.is_name(self, at: Int) -> Bool { @tokens.get(at)?.is_name else false }
 
 // Whether the word at a position could be part of an image.
 fn Clause.is_vivid(self, at: Int) -> Bool {
@@ -55,17 +57,19 @@ fn Clause.is_vivid(self, at: Int) -> Bool {
 
 fn Clause.image_at(self, at: Size) -> Image? {
   word = @word(at)
-  if not @is_vivid(at) or word.has('\'') { return none }
-  if nouns.look_up(word) is some(noun) {
-    if not @is_known_noun(at, noun) { return none }
-    return Image { noun: word, phrase: @phrase(at), kind: noun.kind, is_plural: noun.is_plural }
+  if not @is_vivid(at) or word.has('\'') or @continues_name(at + 1) { return none }
+  known = nouns.look_up(word)
+  if known is some(noun) and @is_known_noun(at, noun) {
+    // Daisy isn't a thing to be picked, as a daisy is.
+    kind = if @is_name(at) and noun.kind is :thing { Kind.other } else { noun.kind }
+    return Image { noun: word, phrase: @phrase(at), kind, is_plural: noun.is_plural }
   }
 
-  if @is_new_noun(at) {
+  if known is none and @is_new_noun(at) {
     return Image { noun: word, phrase: @phrase(at), kind: :other, is_plural: looks_plural(word) }
   }
 
-  if @is_name(at) { Image { noun: word, phrase: @written[at], kind: :other } } else { none }
+  if @ends_name(at) { Image { noun: word, phrase: @phrase(at), kind: :other } } else { none }
 }
 
 // Whether a word on the operator's lists is the head of a noun phrase here.
@@ -108,28 +112,86 @@ fn Clause.is_introduced(self, at: Size) -> Bool {
 
 fn Clause.is_owner(self, at: Int) -> Bool { @is_vivid(at) and @word(at).ends_with("'s") }
 
-// Whether a word has a capital that isn't explained by the start of a clause or by a title.
-fn Clause.is_name(self, at: Size) -> Bool {
-  at > 0
-    and english.is_capitalized(@written[at])
-    and (@word(at - 1) == "i" or not english.is_capitalized(@written[at - 1]))
-    and not noun_leads.has(@word(at - 1))
-    and not (@written.get(at + 1) is some(next) and next != "I" and english.is_capitalized(next))
+// Whether a word makes one name with the word before it, as in "London Bridge" or "T-shirt".
+fn Clause.continues_name(self, at: Int) -> Bool {
+  is_tied = if @tokens.get(at)?.joint == "-" {
+    @is_name(at - 1) or @is_name(at)
+  } else {
+    @is_name(at - 1) and @is_name(at)
+  }
+
+  is_tied and @is_vivid(at - 1) and @is_vivid(at) and not @is_owner(at - 1) and not @is_owner(at)
+}
+
+// Where the name that runs up to this word starts. Any other word starts by itself.
+fn Clause.start_of(self, at: Int) -> Int {
+  var first = at
+  while @continues_name(first) { first -= 1 }
+
+  first
+}
+
+fn Clause.has_name(self, first: Int, last: Int) -> Bool {
+  @tokens[first..last + 1].any(token => token.is_name)
+}
+
+// Whether a name ends here, and stands for something by itself.
+fn Clause.ends_name(self, at: Size) -> Bool {
+  first = @start_of(at)
+  if not @has_name(first, at) { return false }
+  next = @word(at + 1)
+
+  // As in "my Irish setter" or "the New York train".
+  describes_next = noun_leads.has(@word(first - 1))
+    and @is_vivid(at + 1)
+    and (first == at or nouns.look_up(next) is not none)
+  not describes_next and (next == "i" or not @is_name(at + 1))
 }
 
 fn Clause.phrase(self, at: Size) -> Text {
-  noun = @word(at)
-  previous = @word(at - 1)
-  if noun_leads.has(previous) { return "{definite(previous)} {noun}" }
-  if @is_vivid(at - 1) and noun_leads.has(@word(at - 2)) and not looks_plural(previous) {
-    return "{definite(@word(at - 2))} {@written[at - 1]} {noun}"
+  first = @start_of(at)
+  if @is_lead(first - 1) { return @with_lead(first, at) }
+
+  // Compare "my old Ford" with "the day Maria came".
+  previous = @word(first - 1)
+  is_modifier = if @is_name(at) {
+    adjectives.has(previous) or @is_owner(first - 1)
+  } else {
+    @is_vivid(first - 1) and not looks_plural(previous)
   }
 
-  if @is_owner(at - 1) and english.is_capitalized(@written[at - 1]) {
-    return "{@written[at - 1]} {noun}"
+  modifier = @start_of(first - 1)
+  if is_modifier and @is_lead(modifier - 1) { return @with_lead(modifier, at) }
+  if @is_owner(first - 1) and english.is_capitalized(@tokens[first - 1].text) {
+    return @quote(first - 1, at)
   }
 
+  noun = @quote(first, at)
+  if @has_name(first, at) { return noun }
   if nouns.family.has(noun) { english.capitalize(noun) } else { "the {noun}" }
+}
+
+// A word such as "my" that's tied to the next, as in "oh-my-stars", isn't borrowed with it.
+fn Clause.is_lead(self, at: Int) -> Bool {
+  noun_leads.has(@word(at)) and @tokens[at + 1].joint != "-"
+}
+
+// These words, and the one that leads up to them. "A Ford" doesn't become "the Ford".
+fn Clause.with_lead(self, first: Int, last: Int) -> Text {
+  lead = if @has_name(first - 1, last) { @spelling(first - 1) } else { definite(@word(first - 1)) }
+  "{lead} {@quote(first, last)}"
+}
+
+// These words, joined as the writer joined them. All but the noun are as they were written.
+fn Clause.quote(self, first: Int, last: Int) -> Text {
+  var text = ""
+  for at in first..last { text.add("{@tokens[at].text}{@tokens[at + 1].joint}") }
+
+  text + @spelling(last)
+}
+
+fn Clause.spelling(self, at: Int) -> Text {
+  if @is_name(at) { @tokens[at].text } else { @word(at) }
 }
 
 // The two of them write in one voice, so "my" stays "my". What was "a gate" is now "the gate".

@@ -110,3 +110,33 @@ test "a name is borrowed as a name, whatever else its word can be" {
   frame = each("I walked with # in", "I wrote to # in", "Today, # sang in", "and so. But # sang in")
   expect phrases(frame.replace("#", name)) == [name]
 }
+
+test "a name of several words is borrowed whole" {
+  name: Text = each("Robin Hood", "Mary-Jane", "London Bridge", "Mr. Fox", "the River Danube")
+  expect phrases("I saw {name} in it") == [name]
+  expect phrases("I took the New York train") == ["the New York train"]
+  expect phrases("I wore T-shirts, and my old T-shirt") == ["T-shirts", "my old T-shirt"]
+}
+
+test "a name keeps the word that the writer put before it, and gains none" {
+  image: Text = each("a Ford", "my old Ford", "The Hague", "a Paris train", "Anna's Daisy")
+  expect phrases("I saw {image} in it") == [image]
+  expect phrases("A Ford, the day Maria came") == ["a Ford", "Maria"]
+  expect phrases("I walk my Irish setter").is_empty()
+}
+
+test "a capital makes no name at the start of a sentence, or in a line with no word in lower case" {
+  expect phrases(each("It ends. Daisies open", "Is it so?” Daisies open", "I Picked Daisies"))
+    == ["the daisies"]
+}
+
+test "a dash isn't a hyphen" {
+  expect phrases(each("the cold - moon", "the cold--moon")) == ["the cold moon"]
+}
+
+test "Daisy isn't a thing, and the Thames isn't plural" {
+  expect in_line("with Daisy by the Thames", []) == [
+    Image { noun: "daisy", phrase: "Daisy", kind: :other },
+    Image { noun: "thames", phrase: "the Thames", kind: :place },
+  ]
+}

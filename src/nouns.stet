@@ -32,7 +32,7 @@ const places = word_set("""
   lane alley path highway bridge town city village market station platform church chapel school
   library hospital hotel office factory mill shop cafe café bakery theater theatre park playground
   fair fairground carnival circus graveyard cemetery castle tower lighthouse roof sky border garage
-  cottage cabin carousel stadium prison courtyard square stage
+  cottage cabin carousel stadium prison courtyard square stage thames
   """)
 
 const things = word_set("""

@@ -36,6 +36,13 @@ test "each pattern has room for one image" {
   }
 }
 
+test "no pattern puts \"the\" before its image, which may be a name" {
+  word = each(words)
+  for sense in word.senses {
+    for pattern in patterns(sense) { expect not pattern.contains("the *") }
+  }
+}
+
 test "each saying ends on its word, and has no other word of the stock" {
   word = each(words)
   for sense in word.senses {

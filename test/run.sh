@@ -12,6 +12,15 @@ test "$(grep -c 'rode 7 times' out)" = 6
 } | "$PROGRAM" > out
 grep -q '^SPRING rode 1 time' out
 
+# All of this is one name, which has to be borrowed without going over it again for each word.
+{
+  echo "spring light post ring fall bank"
+  printf 'I met '
+  yes "Robin Daisy-Ann" | head -n 50000 | tr '\n' ' '
+  echo "in spring"
+} | timeout 40 "$PROGRAM" > out
+grep -q '^   2  .*Robin Daisy-Ann Robin' out
+
 # A line is compared with a corrected one. That takes seconds, or minutes if it's word by word.
 long_line() { seq -f "$1%.0f" 200000 | tr '\n' ' '; echo spring; }
 {
