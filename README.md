@@ -32,7 +32,8 @@ same lines. Nothing is saved, so copy the poem from your terminal.
 He goes by cue words, so if you range over a word's senses, expect to correct about two guesses in
 five. His lines are hand-written patterns, fitted around your images. He keeps your hyphens and the
 capitals of your names, but he may still pick an odd image, such as "the fastest". He knows a name
-only by a capital in the middle of a sentence, so a Daisy who opens one becomes "the daisy".
+only by a capital in the middle of a sentence, so at the start of one, Daisy becomes "the daisy" and
+New York just "York".
 
 Each word has a file in src/stock/, and a new one needs a file there and an entry in src/stock.stet.
 
@@ -71,6 +72,6 @@ all that's printed, including the prompts and the journeys. Only a reader can te
 says the sense that it's filed under. The tests check that his own cues would take it that way.
 
 Random rides with corrections, typing mistakes and undos are compared with a separate model of the
-rules, in src/model.tests. It checks each prompt, each reply to a correction, each guess that follows
-one, and the sense and image of each of his lines. The spelling of names and hyphenated words is
-tested on random lines, and test/interrupt.py presses Ctrl-C on a real terminal.
+rules, in src/model.tests. It checks each prompt, each reply to a correction, each guess that
+follows one, and the sense and image of each of his lines. The spelling of names and hyphenated
+words is tested on random lines, and test/interrupt.py presses Ctrl-C on a real terminal.
