@@ -1,11 +1,12 @@
 # Notes
 
 ## Open questions about the spec
-- **Which decides, the line that was typed last or the correction?** The line. So if lines 1 and 23
-  are alike and both corrected, a new line like them follows line 23, even if line 1 was corrected
-  after it.
-- **Does quoted speech start a new sentence?** Not by the one rule for names, so in `She said, "The
-  river is high"` he keeps the capital of "The river".
+- **What if `/save` names the file in use, and something else has changed that file?** A refused
+  `/save` doesn't change which file is in use, but a changed file is no longer in use. He follows
+  the second rule, since he could never keep that file up to date.
+- **Is a file up to date if it was removed or changed after my last change?** No, so he looks once
+  more as I leave. He writes a removed one again. For a changed one, the last line is `Not saved:`
+  in place of "To go on".
 
 ## Rules that must always hold
 1. Every line ends on the word that the sestina's rotation calls for, whoever wrote it.
@@ -19,6 +20,11 @@
    whatever I take back, until I correct him otherwise.
 8. Only lines that are in the poem use up senses.
 9. Leaving by `/quit`, Ctrl-D or Ctrl-C gives me every line of the poem so far.
+10. A resumed ride goes on exactly as it would have if I had never left, and saving never changes
+    his answers.
+11. However the program stops, even if it's killed, the file in use opens. It has all that I did
+    before the last prompt, unless he said `Not saved:`.
+12. Saving overwrites nothing but this ride's own last save, and never costs me the poem.
 
 ## Other rules
 - The writer has the odd lines, and so the first and the last.
@@ -38,14 +44,15 @@
   the word's unused senses, if it has any, and the command that would name one of them.
 - A correction never rewrites a line of the operator's, even if it shows that he repeated a sense.
 - A line that mostly repeats a corrected one is guessed to have the corrected sense. If it repeats
-  several, the one that was typed last decides, whether or not it's still in the poem.
+  several, the one that was typed last decides, whether or not it's still in the poem, and
+  whichever was corrected last.
 - A line that was taken back only guides his guesses. It gives him no image, and isn't in the poem
   or the journeys.
 - The current imagery is that of the writer's last three lines that had any. Until there's some, the
   operator uses what's around the carousel. He never borrows one of the six words as an image.
 - A word with a capital anywhere in it, in the middle of a sentence, is a name, so long as some word
   of that line starts in lower case. A sentence starts with each line, and after `.`, `!` or `?`,
-  though not after Mr., Mrs., Ms., Dr. or St.
+  though not after Mr., Mrs., Ms., Dr. or St. Quoted speech doesn't start one.
 - He keeps a name's capitals, and gives it no "the" that the writer didn't, so "a Ford" stays
   "a Ford". Names that stand together are borrowed together, as in "London Bridge".
 - Where he borrows two words that the writer joined by a hyphen, he keeps the hyphen.
@@ -53,7 +60,25 @@
   sentence.
 - A line with control characters, or that isn't UTF-8, is asked for again. A tab becomes a space,
   and space at either end of a line is dropped, including indentation.
-- Ctrl-C leaves out a half-typed line, and with no line in the poem it prints nothing. A second
-  Ctrl-C stops the program without waiting for the poem.
-- The exit code is 0 however early the writer leaves by `/quit` or Ctrl-D, 2 for a bad option or
-  unreadable input, and 101 if output is lost. After Ctrl-C it ends by SIGINT, so a shell says 130.
+- Ctrl-C leaves out a half-typed line, and with no line in the poem it prints no poem. It lets a
+  save finish. A second Ctrl-C stops the program without waiting for either.
+- The name after `/save` is taken as typed, but for the space at its ends. So quotes and `~` are
+  part of it. He makes no folders.
+- `/save` refuses a name that's taken, unless it leads to the file in use, as `./ride` does to
+  `ride`. One that's refused or fails doesn't change which file is in use. One that works leaves the
+  earlier file as it stands.
+- If something else has changed the file in use, or put a folder in its place, he leaves it alone
+  and no file is then in use. If it was only removed, he writes it again.
+- After any other failure to save, the last good save stays whole. He tries again at my next line,
+  correction or `/undo` that changes the ride, or when `/save` names that file, but not as I leave.
+- If another terminal is saving the same file, he waits 5 seconds for it, and then that save fails.
+- While no file is in use, the heading of each stanza after the first, and of the envoi, is followed
+  by a reminder to save.
+- If I leave an unfinished ride whose file is up to date, the last line says how to resume it, even
+  if the page is blank. It gives the name as I typed it, with no quotes for the shell.
+- `--resume` and `--print` refuse a file that's missing, unreadable, cut short, damaged or not a
+  saved ride, or whose poem breaks the rotation. They name it and the reason on standard error, and
+  print nothing else.
+- The exit code is 0 however early the writer leaves by `/quit` or Ctrl-D, even after `Not saved:`.
+  It's 2 for a bad option, any two of `--seed`, `--resume` and `--print`, a bad file or unreadable
+  input, and 101 if output is lost. After Ctrl-C it ends by SIGINT, so a shell says 130.

@@ -33,7 +33,8 @@ He goes by cue words, so if you range over a word's senses, expect to correct ab
 five. His lines are hand-written patterns, fitted around your images. He keeps your hyphens and the
 capitals of your names, but he may still pick an odd image, such as "the fastest". He knows a name
 only by a capital in the middle of a sentence, so at the start of one, Daisy becomes "the daisy" and
-New York just "York".
+New York just "York". Quoted speech doesn't start a sentence, so from `She said, "The river is high"`
+he borrows "The river", capital and all.
 
 Each word has a file in src/stock/, and a new one needs a file there and an entry in src/stock.stet.
 
