@@ -30,7 +30,7 @@ fn ask(edit input: io.Reader, prompt: Str) -> Text? {
     if not tasks.yield_now() { return none }
     if bytes.utf8() is some(raw) {
       text = raw.replace("\t", " ")
-      if not text.char_list().any(c => c.is_unsafe_to_print()) { return unicode.trim(text) }
+      if page.can_show(text) { return unicode.trim(text) }
     }
 
     say("I can't read that. An arrow key, perhaps? Please type it again.")

@@ -14,6 +14,11 @@ pub type Memory { pub readonly lessons: List<Lesson> }
 
 pub fn Memory.new() -> Memory { Memory { lessons: [] } }
 
+// A memory as it was saved, or none if its lessons are out of order.
+pub fn Memory.restore(take lessons: List<Lesson>) -> Memory? {
+  if lessons.map(lesson => lesson.turn).is_sorted() { Memory { lessons } } else { none }
+}
+
 pub fn Memory.learn(edit self, lesson: Lesson) {
   claim @has_learned(old self, lesson)
 

@@ -4,6 +4,7 @@ import ./dictionary { Sense, Word }
 import ./guess
 import ./page
 import ./ride { Ride }
+import ./ride_file
 import ./stock
 
 const scheme = "1 2 3 4 5 6 6 1 5 2 4 3 3 6 4 1 2 5 5 3 2 6 1 4 4 5 1 3 6 2 2 4 6 5 3 1 25 43 61"
@@ -37,11 +38,16 @@ data Typed { line: Int, text: Text, word: Text, meant: Text? = none }
 
 type Model {
   riding: Ride,
+  twin: Ride,
   names: List<Text>,
   lines: List<Text> = [],
   heard: List<Heard> = [],
   typed: List<Typed> = [],  // Nothing ever leaves this list.
   openings: List<Opening> = [],
+}
+
+fn Model.new(words: [Word], rng: random.Rng) -> Model {
+  Model { riding: Ride(words, rng), twin: Ride(words, rng), names: words.map(word => word.name) }
 }
 
 fn Model.words_of(self, line: Int) -> List<Text> {
@@ -150,7 +156,12 @@ fn Model.guess(self, word: Str, text: Str) -> Text {
 // Every line is typed through here, so the prompt is checked in every state that a ride reaches.
 fn Model.type_in(edit self, text: Str) -> Text {
   expect @riding.prompt() == @prompt()
-  @riding.hear(text)
+  reply = @riding.hear(text)
+
+  // A twin is saved and resumed before every line, and must never differ.
+  @twin = ride_file.decode(ride_file.encode(@twin))
+  expect @twin.hear(text) == reply and @twin.so_far == @riding.so_far
+  reply
 }
 
 fn Model.write(edit self, pick: Pick) {
@@ -242,7 +253,7 @@ fn Model.undo(edit self) {
 test "any ride agrees with a model of the rules" (seed: Int, moves: List<Move>) {
   var rng = random.new(seed)
   words = rng.sample(stock.words, 6)
-  var model = Model { riding: Ride(words, rng), names: words.map(word => word.name) }
+  var model = Model(words, rng)
   for move in moves {
     match move {
       :write(pick) => model.write(pick)
@@ -275,7 +286,7 @@ test "any ride agrees with a model of the rules" (seed: Int, moves: List<Move>) 
 test "a ride that's taken back and rewritten over and over agrees with the model" (seed: Int) {
   var rng = random.new(seed)
   words = rng.sample(stock.words, 6)
-  var model = Model { riding: Ride(words, rng), names: words.map(word => word.name) }
+  var model = Model(words, rng)
   for _ in 0..6 {
     while model.lines.size < 10 { model.write(rng.below(4)) }
 

@@ -4,6 +4,9 @@ import ./english
 import ./form { Seat }
 import ./poem { Meaning, Poem }
 
+// Whether a text is free of the characters that would control a terminal.
+pub fn can_show(text: Str) -> Bool { not text.char_list().any(c => c.is_unsafe_to_print()) }
+
 // The poem with a blank line between stanzas.
 pub fn verses(so_far: Poem, is_numbered: Bool) -> Text {
   var rows = List<Text>()

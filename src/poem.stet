@@ -52,6 +52,29 @@ pub spec fn is_known(words: SixWords, use: Use) -> Bool {
 
 pub fn Poem.new(take words: SixWords) -> Poem { Poem { words, lines: [] } }
 
+// Why a saved ride can't be taken up again.
+pub type Flaw = breaks_rotation(at: Size) | unsound
+
+// A poem as it was saved. The operator's lines aren't judged again, since a later correction may
+// have shown that he repeated a sense.
+pub fn Poem.restore(take words: SixWords, take lines: List<Line>) -> Poem {
+  if lines.size > form.line_count { fail Flaw.unsound }
+  for at, line in lines {
+    if misfit(words, at, line.text) is not none
+        or line.uses.map(use => use.seat) != form.seats(at) {
+      fail Flaw.breaks_rotation(at)
+    }
+
+    if not line.uses.all(use => can_mean(words[use.seat], use.meaning)) { fail Flaw.unsound }
+  }
+
+  Poem { words, lines }
+}
+
+pub fn can_mean(word: Word, meaning: Meaning) -> Bool {
+  if meaning is :listed(sense) { sense < word.senses.size } else { true }
+}
+
 pub fn Poem.word_names(self) -> List<Text> { @words.map(word => word.name) }
 
 pub fn Poem.is_finished(self) -> Bool { @lines.size == form.line_count }

@@ -8,7 +8,7 @@ import ./guess
 import ./memory { Lesson, Memory }
 import ./operator
 import ./page
-import ./poem { Line, Meaning, Misfit, Poem, SixWords, Use }
+import ./poem { Flaw, Line, Meaning, Misfit, Poem, SixWords, Use }
 
 pub const help = """
   Type a line that ends on the word I ask for, or one of these:
@@ -41,6 +41,25 @@ spec fn knows_senses(words: SixWords, taught: Memory) -> Bool {
 
 pub fn Ride.new(take words: SixWords, take rng: Rng) -> Ride {
   Ride { so_far: Poem(words), taught: Memory(), rng }
+}
+
+// All that a ride on some six words needs in order to go on.
+pub data Progress { lines: List<Line>, lessons: List<Lesson>, turns: Size, rng: Rng }
+
+pub fn Ride.progress(self) -> Progress {
+  Progress { lines: @so_far.lines, lessons: @taught.lessons, turns: @turns, rng: @rng }
+}
+
+pub fn Ride.restore(take words: SixWords, take progress: Progress) -> Ride {
+  Progress { lines, lessons, turns, rng } = take progress
+  if not lessons.all(lesson => poem.can_mean(words[lesson.seat], lesson.meaning)) {
+    fail Flaw.unsound
+  }
+
+  taught = Memory.restore(lessons) else fail Flaw.unsound
+  so_far = Poem.restore(words, lines)
+  if not so_far.is_finished() and form.author(so_far.lines.size) is :operator { fail Flaw.unsound }
+  Ride { so_far, taught, turns, rng }
 }
 
 pub fn Ride.prompt(self) -> Text {

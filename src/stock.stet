@@ -1,4 +1,5 @@
-// The words that a writer can pick from. Each lists its commonest sense first.
+// The words that a writer can pick from. Each lists its commonest sense first. A saved ride knows
+// a word by its name and a sense by its position, so a new sense goes last.
 import ./dictionary { Word }
 import ./stock/bank
 import ./stock/cast

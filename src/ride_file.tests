@@ -1,0 +1,106 @@
+import random
+import ./poem { Use }
+import ./samples
+
+// It has a correction of each kind, and one of a line that was taken back.
+fn sample_ride() -> Ride {
+  var riding = Ride(stock.words[..6], random.new(1))
+  for line in [
+    "My grandad mended it with one new spring",
+    "/meant \"a pony's name\"",
+    "/undo",
+    "April, and spring",
+    "/meant \"a surname\"",
+    "She tied her goat to a crooked post",
+    "/meant job",
+  ] {
+    _ = riding.hear(line)
+  }
+
+  riding
+}
+
+fn sample_saved() -> SavedRide {
+  SavedRide { words: sample_ride().so_far.word_names(), progress: sample_ride().progress() }
+}
+
+test "a ride reads back as it was saved" {
+  contents = encode(sample_ride())
+  expect decode(contents).so_far == sample_ride().so_far
+  expect encode(decode(contents)) == contents
+}
+
+test "a file that's cut anywhere, added to, or changed in any one byte is refused" {
+  whole = encode(sample_ride())
+  expect decode(concat([whole, "\n"])) fails BadFile.damaged
+  for at in 0..whole.size {
+    if at > 0 { expect decode(whole[..at]) fails BadFile.damaged }
+    for bit in [u8(1), 0x20, 0x80] {
+      var changed = copy whole
+      changed[at] ^= bit
+      expect decode(changed) fails _
+    }
+  }
+}
+
+test "other files aren't taken for rides" {
+  expect decode("") fails BadFile.empty
+  expect decode("shopping") fails BadFile.not_a_ride
+  expect decode(page.souvenir(sample_ride().so_far)) fails BadFile.not_a_ride
+}
+
+test "a poem that breaks the rotation is refused, even with a good checksum" {
+  var saved = sample_saved()
+  match each(0..4) {
+    0 => saved.progress.lines[2].text = "She tied her goat to a crooked ring"
+    1 => saved.progress.lines[2].uses = []
+    2 => saved.progress.lines.swap(2, 3)
+    else => saved.words.swap(2, 3)
+  }
+
+  expect decode(seal(saved)) fails BadFile.breaks_rotation(2)
+  expect decode(
+    encode(sample_ride()).replace("crooked post", "crooked ring")
+  ) fails BadFile.breaks_rotation(2)
+}
+
+test "a ride that he could never have saved is refused, even with a good checksum" {
+  var saved = sample_saved()
+  match each(0..12) {
+    0 => saved.words[5] = "walrus"
+    1 => saved.words[5] = "spring"
+    2 => saved.words.push("walrus")
+    3 => _ = saved.words.pop()
+    4 => _ = saved.progress.lines.pop()
+    5 => saved.progress.lines = samples.poem_of(39).lines + saved.progress.lines[..1]
+    6 => saved.progress.lines[1].uses = [Use { seat: 1, meaning: :listed(7) }]
+    7 => saved.progress.lessons[0].meaning = :listed(7)
+    8 => saved.progress.lessons.reverse()
+    9 => saved.progress.lines[0].text = "\u{1b}[2J spring"
+    10 => saved.progress.lines[0].uses[0].meaning = :own("\u{1b}[2J")
+    else => saved.progress.lessons[0].meaning = :own("\u{1b}[2J")
+  }
+
+  expect decode(seal(saved)) fails BadFile.damaged
+}
+
+test "each sense keeps the position that saved rides know it by" {
+  for row in [
+    "spring season coil water leap bounce arise trap",
+    "light glow weight kindle carefree insight signal alight",
+    "post mail pole station job online notice finish",
+    "ring jewel chime call circle arena gang tinge",
+    "fall drop autumn love ruin cascade decline nightfall",
+    "bank money shore drift rely tilt embers store",
+    "draw sketch pull tie lure lottery breathe duel",
+    "note message music cash heed mood scent renown",
+    "pitch tone throw tar field camp patter lurch",
+    "strike hit walkout flame hour bargain find erase",
+    "cast actors fishing plaster shadow spell mold vote",
+    "charge price electric rush accusation command ward blast",
+  ] {
+    (name, senses) = row.cut(' ')
+    word = stock.find(name) else panic("{name} is in stock")
+    expect word.senses[..7].map(sense => sense.name).join(" ") == senses
+  }
+}
