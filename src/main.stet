@@ -6,6 +6,7 @@ import sockets
 import tasks
 import unicode
 import ./booth { Booth }
+import ./keeper { Keeper }
 import ./page
 import ./poem { SixWords }
 import ./ride { Ride }
@@ -51,17 +52,28 @@ fn pick_words(edit input: io.Reader, edit rng: Rng) -> SixWords? {
   }
 }
 
-fn go_round(edit input: io.Reader, edit riding: Ride) {
+fn go_round(edit input: io.Reader, edit riding: Ride, edit keeping: Keeper) {
   while not riding.is_over {
     line = ask(edit input, riding.prompt()) else return
-    say(riding.hear(line))
+    if keeper.save_request(line) is some(name) {
+      say(keeping.save(name, riding))
+      continue
+    }
+
+    // The change is saved first, since a print can end the program.
+    reply = riding.hear(line)
+    trouble = keeping.catch_up(riding)
+    say(reply)
+    if trouble is some(warning) { say(warning) }
   }
 }
 
 fn ride_and_print(edit input: io.Reader, take start: Ride) -> u8 {
-  var riding = start, exit_code: u8 = 0
+  var riding = start, keeping = Keeper(), exit_code: u8 = 0
   say("\nHold tight! {ride.help}")
-  go_round(edit input, edit riding) catch e { exit_code = io.report(2, "carousel: {e}") }
+  go_round(edit input, edit riding, edit keeping) catch e {
+    exit_code = io.report(2, "carousel: {e}")
+  }
 
   // However the ride ended, the writer gets what was written.
   if not riding.so_far.lines.is_empty() {

@@ -18,6 +18,7 @@ pub const help = """
     /senses [WORD]  explain the senses of the word that's coming up, or of another
     /poem           read the poem so far
     /undo           take back your last line, and my answer
+    /save FILE      keep this ride in a file, to go on with another day
     /quit           get off early, with what we've written
   """
 

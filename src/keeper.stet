@@ -1,0 +1,108 @@
+// Keeps the file in use up to date. No other module opens a file.
+import io
+import system
+import tasks
+import unicode
+import ./ride { Ride }
+import ./ride_file
+
+// How long to wait for another terminal that's saving the same file. It may have been suspended.
+const patience = 5s
+
+// `saved` is what this ride last put in the file, and `latest` is what it last tried to.
+type FileInUse { name: Text, saved: List<u8>, latest: List<u8> }
+
+pub type Keeper { file: FileInUse? }
+
+type NameTaken {}
+type ChangedByOthers {}
+
+pub fn Keeper.new() -> Keeper { Keeper { file: none } }
+
+// What follows /save, or none if the line isn't that command.
+pub fn save_request(line: Str) -> Text? {
+  (command, rest) = line.cut(' ')
+  if command.lower_ascii() == "/save" { unicode.trim(rest else "") } else { none }
+}
+
+// Answers /save.
+pub fn Keeper.save(edit self, name: Str, riding: Ride) -> Text {
+  if name.is_empty() {
+    file = @file else return "No file is in use. To keep this ride, type /save and a file name."
+    return "The file in use is {file.name}."
+  }
+
+  @try_to_save(name, ride_file.encode(riding)) else "Saved in {name}. I'll keep it up to date."
+}
+
+// Saves the ride if it has changed. Returns what to say if that fails.
+pub fn Keeper.catch_up(edit self, riding: Ride) -> Text? {
+  edit file = @file else return none
+  contents = ride_file.encode(riding)
+  if contents == file.latest { return none }
+  file.latest = contents
+  @try_to_save(copy file.name, contents)
+}
+
+// Returns what to say if it fails. Ctrl-C doesn't cut a save short.
+fn Keeper.try_to_save(edit self, name: Str, contents: [u8]) -> Text? {
+  tasks.uncanceled(forever, () => @write(name, contents)) catch e {
+    reason: Text = match e {
+      NameTaken(_) => "the name {name} is taken. Type /save and another."
+      ChangedByOthers(_) => "something else has changed {name}, so I've left it alone. "
+        + "Type /save and another name."
+      io.Error(failure) => "{failure.unquoted()}."
+    }
+
+    return "Not saved: {reason}"
+  }
+
+  none
+}
+
+fn Keeper.write(edit self, name: Str, contents: [u8]) {
+  if @file?.name == name {
+    @replace(name, contents)
+  } else {
+    io.save_new(path_of(name), contents, wait: patience) catch io.Error { reason: :exists, .. } {
+      if not @is_in_use(name) { fail NameTaken {} }
+      @replace(name, contents)
+    }
+  }
+
+  @file = FileInUse { name, saved: contents, latest: contents }
+}
+
+// The file in use has other names too, such as ./ride for ride.
+fn Keeper.is_in_use(self, name: Str) -> Bool {
+  @file is some(file) and io.is_same_file(path_of(file.name), path_of(name))
+}
+
+// Writes over the file in use, by one of its names, unless something else has changed it.
+fn Keeper.replace(edit self, name: Str, contents: [u8]) {
+  edit file = @file else panic("a file is in use")
+  var has_begun = false
+  io.update(path_of(name), wait: patience, found => {
+    if found is some(other) and other != file.saved { fail ChangedByOthers {} }
+    has_begun = true
+    copy contents
+  }) catch e {
+    if e is io.Error(failure) and failure.reason is not :is_folder | :not_file {
+      // A save that fails at its last sync is already in place, and mustn't be taken for another's.
+      if has_begun and is_holding(name, contents) { file.saved = contents }
+      fail failure
+    }
+
+    @file = none
+    fail ChangedByOthers {}
+  }
+}
+
+// Whether a file can be read, and has just these bytes.
+fn is_holding(name: Str, contents: [u8]) -> Bool {
+  found = io.read(path_of(name), max_bytes: contents.size) catch _ { return false }
+  found == contents
+}
+
+// The writer chooses the file, wherever it is.
+fn path_of(name: Str) -> Path { system.any_path(name) }
