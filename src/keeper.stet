@@ -1,5 +1,6 @@
 // Keeps the file in use up to date. No other module opens a file.
 import io
+import printf
 import system
 import tasks
 import unicode
@@ -19,6 +20,13 @@ type ChangedByOthers {}
 
 pub fn Keeper.new() -> Keeper { Keeper { file: none } }
 
+// Reads a saved ride. The keeper has that file in use.
+pub fn open(name: Str) -> (Ride, Keeper) {
+  contents = io.read(path_of(name))
+  riding = ride_file.decode(contents)
+  (riding, Keeper { file: FileInUse { name, saved: contents, latest: contents } })
+}
+
 // What follows /save, or none if the line isn't that command.
 pub fn save_request(line: Str) -> Text? {
   (command, rest) = line.cut(' ')
@@ -29,7 +37,7 @@ pub fn save_request(line: Str) -> Text? {
 pub fn Keeper.save(edit self, name: Str, riding: Ride) -> Text {
   if name.is_empty() {
     file = @file else return "No file is in use. To keep this ride, type /save and a file name."
-    return "The file in use is {file.name}."
+    return "The file in use is {shown(file.name)}."
   }
 
   @try_to_save(name, ride_file.encode(riding)) else "Saved in {name}. I'll keep it up to date."
@@ -49,7 +57,7 @@ fn Keeper.try_to_save(edit self, name: Str, contents: [u8]) -> Text? {
   tasks.uncanceled(forever, () => @write(name, contents)) catch e {
     reason: Text = match e {
       NameTaken(_) => "the name {name} is taken. Type /save and another."
-      ChangedByOthers(_) => "something else has changed {name}, so I've left it alone. "
+      ChangedByOthers(_) => "something else has changed {shown(name)}, so I've left it alone. "
         + "Type /save and another name."
       io.Error(failure) => "{failure.unquoted()}."
     }
@@ -106,3 +114,6 @@ fn is_holding(name: Str, contents: [u8]) -> Bool {
 
 // The writer chooses the file, wherever it is.
 fn path_of(name: Str) -> Path { system.any_path(name) }
+
+// A name from the command line may have control characters in it.
+fn shown(name: Str) -> Text { printf.replace_control_chars(name) }

@@ -3,6 +3,7 @@ import cli
 import io
 import random { Rng }
 import sockets
+import system
 import tasks
 import unicode
 import ./booth { Booth }
@@ -10,13 +11,21 @@ import ./keeper { Keeper }
 import ./page
 import ./poem { SixWords }
 import ./ride { Ride }
+import ./ride_file { BadFile }
 
 // Write a sestina, taking turns with the carousel's operator.
 data Options {
-  seed: Int?,  // get the same answers whenever you type the same lines
+  seed: Int?,            // get the same answers whenever you type the same lines
+  // These are any text, since /save takes any name, even one that starts with a dash.
+  resume: cli.AnyText?,  // go on with a ride that you saved
+  print: cli.AnyText?,   // print the poem and the journeys of a ride that you saved
 }
+  where [seed is none, resume is none, print is none].count(is_absent => not is_absent) <= 1,
+    "give only one of --seed, --resume and --print"
 
-Options is cli.Cli { seed as "--seed N" }
+Options is cli.Cli {
+  seed as "--seed N", resume as "--resume FILE", print as "--print FILE"
+}
 
 fn say(text: Str) { Console.print("{text}\n") }
 
@@ -68,9 +77,14 @@ fn go_round(edit input: io.Reader, edit riding: Ride, edit keeping: Keeper) {
   }
 }
 
-fn ride_and_print(edit input: io.Reader, take start: Ride) -> u8 {
-  var riding = start, keeping = Keeper(), exit_code: u8 = 0
-  say("\nHold tight! {ride.help}")
+fn ride_and_print(
+  edit input: io.Reader,
+  greeting: Str,
+  edit riding: Ride,
+  edit keeping: Keeper,
+) -> u8 {
+  var exit_code: u8 = 0
+  say(greeting)
   go_round(edit input, edit riding, edit keeping) catch e {
     exit_code = io.report(2, "carousel: {e}")
   }
@@ -85,17 +99,60 @@ fn ride_and_print(edit input: io.Reader, take start: Ride) -> u8 {
   exit_code
 }
 
-fn main() -> u8 {
-  options = cli.read<Options>("carousel") catch e { return cli.report(e) }
-  var rng = random.new(options.seed else Random.below(Int.max_value()))
-  var input = io.stdin()
+fn ride_until_interrupted(
+  edit input: io.Reader,
+  greeting: Str,
+  take riding: Ride,
+  take keeping: Keeper,
+) -> u8 {
+  // He takes as long as he needs to print the poem, though a second Ctrl-C stops him at once.
+  (exit_code, received) = sockets.until_signal([:int], forever, () => {
+    ride_and_print(edit input, greeting, edit riding, edit keeping)
+  })
+
+  if received is some(signal) { Signals.exit_with_signal(signal) }
+  exit_code
+}
+
+fn new_ride(seed: Int) -> u8 {
+  var rng = random.new(seed), input = io.stdin()
   say(booth.welcome())
   picked = pick_words(edit input, edit rng) catch e { return io.report(2, "carousel: {e}") }
   words = picked else return 0
+  ride_until_interrupted(edit input, "\nHold tight! {ride.help}", Ride(words, rng), Keeper())
+}
 
-  // He takes as long as he needs to print the poem, though a second Ctrl-C stops him at once.
-  (exit_code, received) =
-    sockets.until_signal([:int], forever, () => ride_and_print(edit input, Ride(words, rng)))
-  if received is some(signal) { Signals.exit_with_signal(signal) }
-  exit_code
+// Says why, if the file can't be used.
+fn open_saved(name: Text) -> (Ride, Keeper)? {
+  keeper.open(name) catch e {
+    message = match e {
+      io.Error(failure) => failure.unquoted()
+      BadFile(reason) => "{name}: {reason}"
+    }
+
+    Log.line("carousel: {system.unquoted_line(message)}")
+    none
+  }
+}
+
+fn resume_ride(name: Text) -> u8 {
+  (riding, keeping) = open_saved(name) else return 2
+  var input = io.stdin()
+  greeting = "Welcome back.\n\n{page.draft(riding.so_far)}"
+  ride_until_interrupted(edit input, greeting, riding, keeping)
+}
+
+fn print_ride(name: Text) -> u8 {
+  (riding, _) = open_saved(name) else return 2
+  Console.print(
+    if riding.so_far.lines.is_empty() { page.blank } else { page.souvenir(riding.so_far) }
+  )
+  0
+}
+
+fn main() -> u8 {
+  options = cli.read<Options>("carousel") catch e { return cli.report(e) }
+  if options.print is some(name) { return print_ride(name.text()) }
+  if options.resume is some(name) { return resume_ride(name.text()) }
+  new_ride(options.seed else Random.below(Int.max_value()))
 }

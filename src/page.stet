@@ -4,6 +4,8 @@ import ./english
 import ./form { Seat }
 import ./poem { Meaning, Poem }
 
+pub const blank = "The page is blank."
+
 // Whether a text is free of the characters that would control a terminal.
 pub fn can_show(text: Str) -> Bool { not text.char_list().any(c => c.is_unsafe_to_print()) }
 
@@ -16,6 +18,11 @@ pub fn verses(so_far: Poem, is_numbered: Bool) -> Text {
   }
 
   rows.join("\n")
+}
+
+// The poem as /poem shows it.
+pub fn draft(so_far: Poem) -> Text {
+  if so_far.lines.is_empty() { blank } else { verses(so_far, is_numbered: true) }
 }
 
 pub fn numbered(so_far: Poem, at: Size) -> Text {

@@ -228,11 +228,7 @@ fn Ride.obey(edit self, command: Str) -> Text {
   match name.lower_ascii() {
     "meant" => @correct(rest else "") catch problem { "{problem}" }
     "senses" => @show_senses(english.words(rest else ""))
-    "poem" => if @so_far.lines.is_empty() {
-      "The page is blank."
-    } else {
-      page.verses(@so_far, is_numbered: true)
-    }
+    "poem" => page.draft(@so_far)
     "undo" | "quit" if rest is not none => "Type /{name} by itself."
     "undo" => @undo()
     "help" => help

@@ -1,11 +1,13 @@
 // Saving, resuming and printing, with the real main on a simulated machine.
 import server/scenarios {
-  HostProcess, becomes_true, main_host, read_file, read_file_bytes, remove_file, set_disk_fault,
-  start_command, write_file,
+  CommandResult, HostProcess, becomes_true, main_host, read_file, read_file_bytes, remove_file,
+  run_command, set_disk_fault, start_command, write_file,
 }
 import ./main
 import ./ride_file
+import ./stock
 
+const whole_poem: Str = embed "../test/poem.txt"
 const six = "spring light post ring fall bank"
 const grandad = "My grandad mended it with one new spring"
 const goat = "She tied her goat to a crooked post"
@@ -31,6 +33,23 @@ fn start_ride(lines: [Str]) -> HostProcess {
 
   app
 }
+
+fn resume(name: Str) -> HostProcess {
+  app = start_command("--resume {name}")
+  expect becomes_true(1s, () => is_at_prompt(app.stdout()))
+  app
+}
+
+// Runs a whole sitting, which ends with its input.
+fn sit(arguments: Str, lines: [Str]) -> Text {
+  result = run_command(arguments, input: lines.map(line => "{line}\n").join(""))
+  expect result.exit_code == 0 and result.stderr == ""
+  result.stdout
+}
+
+const title = "    Spring, Light, Post, Ring, Fall, Bank\n"
+
+fn from_title(shown: Str) -> Text { title + (shown.cut_text(title).1 else panic("no poem")) }
 
 fn is_refusal(reply: Str) -> Bool { reply.lines().any(row => row.starts_with("Not saved: ")) }
 
@@ -133,5 +152,142 @@ test "a save that failed at its last step isn't taken for something else's" with
     set_disk_fault(:ok)
     expect not is_refusal(enter(app, apples))
     expect saved_lines("ride").size == 6
+  })
+}
+
+test "--print and --resume give back the ride that was left" with scenarios {
+  scenarios.run(main.main, autostart: false, () => {
+    first = sit("", [six, grandad, "/save ride", "/meant coil", goat, "/poem", "/quit"])
+    saved = read_file_bytes("ride")
+    expect sit("--print ride", ["/undo"]) == from_title(first)
+
+    app = resume("ride")
+    again = app.stdout().strip_prefix("Welcome back.\n\n") else panic("no welcome")
+    expect again.starts_with("   1  {grandad}\n") and first.contains("{again}Mind the step.")
+    expect again.contains("\nLine 5 is yours. End on FALL.\n")
+    senses = enter(app, "/senses spring")
+    expect senses.contains("a coil of metal (line 1)\n") and senses.contains("after winter\n")
+    expect read_file_bytes("ride") == saved
+    expect enter(app, "/undo").starts_with("Back we go, to line 3.")
+    expect enter(app, "/undo").starts_with("Back we go, to line 1.")
+    expect saved_lines("ride").is_empty()
+  })
+}
+
+test "a ride that's resumed after every line is the one that's typed straight through"
+    with scenarios {
+  scenarios.run(main.main, autostart: false, () => {
+    var typed = List<Str>()
+    for turn, line in whole_poem.lines()[1..] {
+      if turn % 5 == 0 { typed.extend([line, "/meant \"a pony\"", "/undo"]) }
+      typed.push(line)
+      if turn % 7 == 1 { typed.push("/meant spring trap") }
+    }
+
+    straight = start_command("--seed 5")
+    _ = enter(straight, six)
+    _ = sit("--seed 5", [six, "/save ride"])
+    for line in typed + ["/meant coil", "/undo", typed[typed.size - 1]] {
+      app = resume("ride")
+      expect enter(app, line) == enter(straight, line)
+      app.close_input()
+      expect app.wait_for_exit(1s) == 0
+    }
+
+    straight.close_input()
+    expect straight.wait_for_exit(1s) == 0
+    last = sit("--resume ride", [])
+    expect last.contains("That's the last line!")
+    expect from_title(last) == from_title(straight.stdout())
+  })
+}
+
+test "a correction of a line that was taken back survives a kill" with scenarios {
+  scenarios.run(main.main, autostart: false, () => {
+    app = start_ride(["/save ride", grandad, "/meant \"a pony's name\"", "/undo"])
+    app.signal(:kill)
+    expect run_command("--print ride") == CommandResult { stdout: "The page is blank.\n" }
+    again = resume("ride")
+    expect again.stdout().starts_with("Welcome back.\n\nThe page is blank.\n")
+    expect enter(again, "My granddad mended it with one new spring")
+      .contains("to mean: a pony's name.")
+  })
+}
+
+test "a ride opens when a correction has shown that he repeated a sense" with scenarios {
+  scenarios.run(main.main, autostart: false, () => {
+    app = start_ride([grandad, goat, apples])
+    reply = enter(app, "We had a picnic on the bank")
+    gloss = (reply.cut_text("My \"spring\" means: ").1 else "").cut('.').0
+    sense = stock.words[0].senses.first_where(each => each.gloss == gloss) else panic("{reply}")
+    _ = enter(app, "/meant 1 spring {sense.name}") + enter(app, "/save ride")
+    his_line = reply.lines().first_where(row => row.starts_with("   8  ")) else panic("{reply}")
+    again = sit("--resume ride", [])
+    expect again.contains("\n{his_line}\n") and again.contains("{gloss} (again)\n")
+  })
+}
+
+test "of two terminals on one ride, the second to change it has to save elsewhere" with scenarios {
+  scenarios.run(main.main, autostart: false, () => {
+    _ = sit("", [six, grandad, "/save ride"])
+    (first, second) = (resume("ride"), resume("ride"))
+    expect not is_refusal(enter(first, goat) + enter(first, apples))
+    letter = "A letter came for you in the post"
+    reply = enter(second, letter)
+    expect reply.contains("\n   4  ") and is_refusal(reply)
+    expect enter(second, "/save").starts_with("No file is in use.")
+    expect is_refusal(enter(second, "/save ride"))
+    expect enter(second, "/save other").starts_with("Saved in other.")
+    expect saved_lines("ride").size == 6 and sit("--print ride", []).contains(goat)
+    expect saved_lines("other").size == 4 and sit("--print other", []).contains(letter)
+  })
+}
+
+test "a name that starts with a dash can be resumed" with scenarios {
+  scenarios.run(main.main, autostart: false, () => {
+    _ = sit("", [six, grandad, "/save -ride"])
+    expect sit("--resume -ride", []).contains(grandad)
+  })
+}
+
+test "a bad file is named with its reason, and nothing is changed or made" with scenarios {
+  scenarios.run(main.main, autostart: false, () => {
+    _ = sit("", [six, grandad, goat, "/save ride"])
+    whole = read_file_bytes("ride") else []
+    write_file("empty", "")
+    make_folder("poems")
+    write_file("notes", "shopping")
+    write_file("printed", sit("--print ride", []))
+    write_file("half", whole[..whole.size / 2])
+    write_file("edited", whole.replace("crooked post", "crooked ring"))
+    write_file("locked", whole)
+    main_host().edit_disk(disk => disk.denied = ["locked"])
+    before = main_host().edit_disk(disk => copy disk.files)
+    for option in ["--resume", "--print"] {
+      for (name, reason) in [
+        ("missing", "no such file or folder"),
+        ("empty", "it's empty"),
+        ("poems", "it's a folder"),
+        ("notes", "it isn't a saved ride"),
+        ("printed", "it isn't a saved ride"),
+        ("half", "it's cut short or damaged"),
+        ("edited", "line 3 of its poem breaks the rotation"),
+        ("locked", "access is denied"),
+      ] {
+        expect run_command("{option} {name}", input: "/save new\n")
+          == CommandResult { exit_code: 2, stderr: "carousel: {name}: {reason}\n" }
+      }
+    }
+
+    for options in [
+      "--resume ride --seed 1",
+      "--seed 1 --print ride",
+      "--print ride --resume ride",
+    ] {
+      result = run_command(options, input: "{apples}\n")
+      expect result.exit_code == 2 and result.stdout == "" and result.stderr.contains("only one of")
+    }
+
+    expect main_host().edit_disk(disk => copy disk.files) == before
   })
 }
