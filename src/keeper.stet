@@ -20,6 +20,8 @@ type ChangedByOthers {}
 
 pub fn Keeper.new() -> Keeper { Keeper { file: none } }
 
+pub fn Keeper.has_file(self) -> Bool { @file is not none }
+
 // Reads a saved ride. The keeper has that file in use.
 pub fn open(name: Str) -> (Ride, Keeper) {
   contents = io.read(path_of(name))
@@ -36,7 +38,7 @@ pub fn save_request(line: Str) -> Text? {
 // Answers /save.
 pub fn Keeper.save(edit self, name: Str, riding: Ride) -> Text {
   if name.is_empty() {
-    file = @file else return "No file is in use. To keep this ride, type /save and a file name."
+    file = @file else return "No file is in use. {ride.reminder}"
     return "The file in use is {shown(file.name)}."
   }
 
@@ -50,6 +52,20 @@ pub fn Keeper.catch_up(edit self, riding: Ride) -> Text? {
   if contents == file.latest { return none }
   file.latest = contents
   @try_to_save(copy file.name, contents)
+}
+
+// His last line as the writer leaves, if he has one.
+pub fn Keeper.farewell(edit self, riding: Ride) -> Text? {
+  FileInUse { name, saved, latest } = try copy @file
+  if latest != saved { return none }  // He has said "Not saved" already.
+
+  // The file may have been removed or changed since the last save.
+  if not tasks.uncanceled(forever, () => is_holding(name, saved))
+      and @try_to_save(name, latest) is some(warning) {
+    return warning
+  }
+
+  if riding.so_far.is_finished() { none } else { "To go on, start me with --resume {shown(name)}" }
 }
 
 // Returns what to say if it fails. Ctrl-C doesn't cut a save short.

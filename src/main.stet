@@ -63,7 +63,7 @@ fn pick_words(edit input: io.Reader, edit rng: Rng) -> SixWords? {
 
 fn go_round(edit input: io.Reader, edit riding: Ride, edit keeping: Keeper) {
   while not riding.is_over {
-    line = ask(edit input, riding.prompt()) else return
+    line = ask(edit input, riding.prompt(keeping.has_file())) else return
     if keeper.save_request(line) is some(name) {
       say(keeping.save(name, riding))
       continue
@@ -89,13 +89,15 @@ fn ride_and_print(
     exit_code = io.report(2, "carousel: {e}")
   }
 
-  // However the ride ended, the writer gets what was written.
-  if not riding.so_far.lines.is_empty() {
-    // After Ctrl-C, a terminal's cursor is still on the half-typed line.
-    if tasks.is_canceled() and Terminal.is_terminal(:input) { Console.print("") }
-    Console.print(page.souvenir(riding.so_far))
+  // After Ctrl-C, a terminal's cursor is still on the half-typed line.
+  has_poem = not riding.so_far.lines.is_empty()
+  if (has_poem or keeping.has_file()) and tasks.is_canceled() and Terminal.is_terminal(:input) {
+    Console.print("")
   }
 
+  // However the ride ended, the writer gets what was written, before any wait for the disk.
+  if has_poem { Console.print(page.souvenir(riding.so_far)) }
+  if keeping.farewell(riding) is some(line) { Console.print(line) }
   exit_code
 }
 

@@ -105,7 +105,7 @@ fn Model.unused(self, word: Str) -> List<Text> {
     .map(sense => sense.name)
 }
 
-fn Model.prompt(self) -> Text {
+fn Model.prompt(self, has_file: Bool) -> Text {
   line = @lines.size + 1
   if line == 40 {
     return "That's the last line! Correct me with /meant, or press Enter for your poem."
@@ -117,6 +117,10 @@ fn Model.prompt(self) -> Text {
   } else if line % 6 == 1 {
     order = List.filled_by(6, row => @words_of(line + row)[0])
     text.add("~ Stanza {(line + 5) / 6} of 6: {order.join(", ")} ~\n")
+  }
+
+  if line is 7 | 13 | 19 | 25 | 31 | 37 and not has_file {
+    text.add("To keep this ride, type /save and a file name.\n")
   }
 
   loud = @words_of(line).map(word => word.upper_ascii())
@@ -155,7 +159,8 @@ fn Model.guess(self, word: Str, text: Str) -> Text {
 
 // Every line is typed through here, so the prompt is checked in every state that a ride reaches.
 fn Model.type_in(edit self, text: Str) -> Text {
-  expect @riding.prompt() == @prompt()
+  for has_file in [false, true] { expect @riding.prompt(has_file) == @prompt(has_file) }
+
   reply = @riding.hear(text)
 
   // A twin is saved and resumed before every line, and must never differ.

@@ -22,6 +22,8 @@ pub const help = """
     /quit           get off early, with what we've written
   """
 
+pub const reminder = "To keep this ride, type /save and a file name."
+
 pub type Ride {
   pub readonly so_far: Poem,
   taught: Memory,
@@ -63,7 +65,7 @@ pub fn Ride.restore(take words: SixWords, take progress: Progress) -> Ride {
   Ride { so_far, taught, turns, rng }
 }
 
-pub fn Ride.prompt(self) -> Text {
+pub fn Ride.prompt(self, has_file: Bool = false) -> Text {
   claim never panics
 
   at = @so_far.lines.size
@@ -72,7 +74,11 @@ pub fn Ride.prompt(self) -> Text {
   }
 
   var rows = List<Text>()
-  if at % form.stanza_size == 0 { rows.push(@heading(at)) }
+  if at % form.stanza_size == 0 {
+    rows.push(@heading(at))
+    if at > 0 and not has_file { rows.push(reminder) }
+  }
+
   names = form.seats(at).map(seat => unicode.upper(@so_far.words[seat].name))
   rows.push("Line {at + 1} is yours. {demand(names)}")
   for seat in form.seats(at) {

@@ -64,6 +64,7 @@ test "the prompt names the stanza's order, the line's words and their unused sen
 
   expect riding.prompt().starts_with("""
     ~ Stanza 2 of 6: bank, spring, fall, light, ring, post ~
+    To keep this ride, type /save and a file name.
     Line 7 is yours. End on BANK.
     Unused senses of bank:
     """)

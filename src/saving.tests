@@ -1,4 +1,5 @@
 // Saving, resuming and printing, with the real main on a simulated machine.
+import io
 import server/scenarios {
   CommandResult, HostProcess, becomes_true, main_host, read_file, read_file_bytes, remove_file,
   run_command, set_disk_fault, start_command, write_file,
@@ -47,6 +48,8 @@ fn sit(arguments: Str, lines: [Str]) -> Text {
   result.stdout
 }
 
+const go_on = "To go on, start me with --resume ride\n"
+const reminder = "To keep this ride, type /save and a file name.\n"
 const title = "    Spring, Light, Post, Ring, Fall, Bank\n"
 
 fn from_title(shown: Str) -> Text { title + (shown.cut_text(title).1 else panic("no poem")) }
@@ -159,7 +162,7 @@ test "--print and --resume give back the ride that was left" with scenarios {
   scenarios.run(main.main, autostart: false, () => {
     first = sit("", [six, grandad, "/save ride", "/meant coil", goat, "/poem", "/quit"])
     saved = read_file_bytes("ride")
-    expect sit("--print ride", ["/undo"]) == from_title(first)
+    expect sit("--print ride", ["/undo"]) + go_on == from_title(first)
 
     app = resume("ride")
     again = app.stdout().strip_prefix("Welcome back.\n\n") else panic("no welcome")
@@ -189,7 +192,7 @@ test "a ride that's resumed after every line is the one that's typed straight th
     _ = sit("--seed 5", [six, "/save ride"])
     for line in typed + ["/meant coil", "/undo", typed[typed.size - 1]] {
       app = resume("ride")
-      expect enter(app, line) == enter(straight, line)
+      expect enter(app, line) == enter(straight, line).replace(reminder, "")
       app.close_input()
       expect app.wait_for_exit(1s) == 0
     }
@@ -197,7 +200,7 @@ test "a ride that's resumed after every line is the one that's typed straight th
     straight.close_input()
     expect straight.wait_for_exit(1s) == 0
     last = sit("--resume ride", [])
-    expect last.contains("That's the last line!")
+    expect last.contains("That's the last line!") and not last.contains("To go on")
     expect from_title(last) == from_title(straight.stdout())
   })
 }
@@ -217,12 +220,14 @@ test "a correction of a line that was taken back survives a kill" with scenarios
 test "a ride opens when a correction has shown that he repeated a sense" with scenarios {
   scenarios.run(main.main, autostart: false, () => {
     app = start_ride([grandad, goat, apples])
+    expect app.stdout().contains("ring, post ~\n{reminder}Line 7 is yours.")
     reply = enter(app, "We had a picnic on the bank")
     gloss = (reply.cut_text("My \"spring\" means: ").1 else "").cut('.').0
     sense = stock.words[0].senses.first_where(each => each.gloss == gloss) else panic("{reply}")
     _ = enter(app, "/meant 1 spring {sense.name}") + enter(app, "/save ride")
     his_line = reply.lines().first_where(row => row.starts_with("   8  ")) else panic("{reply}")
     again = sit("--resume ride", [])
+    expect sit("--resume ride", ["/undo"]).contains("ring, post ~\nLine 7 is yours.")
     expect again.contains("\n{his_line}\n") and again.contains("{gloss} (again)\n")
   })
 }
@@ -289,5 +294,79 @@ test "a bad file is named with its reason, and nothing is changed or made" with 
     }
 
     expect main_host().edit_disk(disk => copy disk.files) == before
+  })
+}
+
+table Exit | code: Int {
+  quit     | 0
+  ctrl_d   | 0
+  ctrl_c   | 130
+}
+
+// Returns what's printed from then on.
+fn leave(app: HostProcess, exit: Exit) -> Text {
+  at = app.stdout().size
+  match exit {
+    :quit => app.type_text("/quit\n")
+    :ctrl_d => app.close_input()
+    :ctrl_c => app.signal(:int)
+  }
+
+  expect app.wait_for_exit(10s) == exit.code and app.stderr() == ""
+  app.stdout()[at..].trim_prefix("Mind the step.\n\n")
+}
+
+test "every way of leaving says how to go on, even from a blank page or a removed file"
+    with scenarios {
+  scenarios.run(main.main, autostart: false, () => {
+    has_poem = each(true, false)
+    app = start_ride(["/save ride", if has_poem { grandad } else { "oops" }])
+    printed = sit("--print ride", [])
+    if each(false, true) { remove_file("ride") }
+    expect leave(app, each(Exit.all)) == if has_poem { printed + go_on } else { go_on }
+    expect sit("--print ride", []) == printed
+  })
+}
+
+test "leaving a file that something else has changed gives the poem, and a warning" with scenarios {
+  scenarios.run(main.main, autostart: false, () => {
+    app = start_ride([grandad, "/save ride"])
+    printed = sit("--print ride", [])
+    _ = sit("--resume ride", [goat])
+    last = leave(app, each(Exit.all)).strip_prefix(printed) else panic("no poem")
+    expect last.starts_with("Not saved: something else has changed ride") and last.count("\n") == 1
+    expect saved_lines("ride").size == 4
+  })
+}
+
+test "the reminder comes back as soon as the file is no longer in use" with scenarios {
+  scenarios.run(main.main, autostart: false, () => {
+    app = start_ride([grandad, goat, "/save ride"])
+    write_file("ride", "shopping")
+    expect enter(app, apples).contains(" ~\n{reminder}")
+    expect not enter(app, "/save other").contains(reminder)
+  })
+}
+
+fn rename(from: Str, to: Str) {
+  main_host().run_function(() => io.rename("./{from}", "./{to}") catch e { panic("{e}") })
+}
+
+test "while its folder is away the ride goes on, and its file isn't up to date" with scenarios {
+  scenarios.run(main.main, autostart: false, () => {
+    make_folder("poems")
+    app = start_ride([grandad, "/save poems/ride"])
+    rename("poems", "away")
+    reply = enter(app, goat)
+    expect reply.contains("\n   4  ") and is_refusal(reply)
+    if each(true, false) {
+      shown = leave(app, each(Exit.all))
+      expect shown.contains(goat) and shown.ends_with("BANK never got its turn.\n")
+      expect saved_lines("away/ride").size == 2
+    } else {
+      rename("away", "poems")
+      expect not is_refusal(enter(app, apples)) and saved_lines("poems/ride").size == 6
+      expect leave(app, :quit).ends_with("--resume poems/ride\n")
+    }
   })
 }
