@@ -24,7 +24,7 @@ pub fn Keeper.has_file(self) -> Bool { @file is not none }
 
 // Reads a saved ride. The keeper has that file in use.
 pub fn open(name: Str) -> (Ride, Keeper) {
-  contents = io.read(path_of(name))
+  contents = read_file(name)
   riding = ride_file.decode(contents)
   (riding, Keeper { file: FileInUse { name, saved: contents, latest: contents } })
 }
@@ -124,8 +124,18 @@ fn Keeper.replace(edit self, name: Str, contents: [u8]) {
 
 // Whether a file can be read, and has just these bytes.
 fn is_holding(name: Str, contents: [u8]) -> Bool {
-  found = io.read(path_of(name), max_bytes: contents.size) catch _ { return false }
+  found = read_file(name) catch _ { return false }
   found == contents
+}
+
+// A pipe or a device is refused, since reading it might never end.
+fn read_file(name: Str) -> List<u8> {
+  path = path_of(name)
+  if io.stat(path) is some(found) and found.kind is not :file | :folder {
+    fail io.error(path, :not_file)
+  }
+
+  io.read(path)
 }
 
 // The writer chooses the file, wherever it is.
