@@ -10,8 +10,11 @@ import ./ride_file
 // How long to wait for another terminal that's saving the same file. It may have been suspended.
 const patience = 5s
 
-// `saved` is what this ride last put in the file, and `latest` is what it last tried to.
-type FileInUse { name: Text, saved: List<u8>, latest: List<u8> }
+type FileInUse {
+  name: Text,
+  saved: List<u8>,            // What this ride last put in the file.
+  unsaved: List<u8>? = none,  // The ride as it stands, if its latest change couldn't be saved.
+}
 
 pub type Keeper { file: FileInUse? }
 
@@ -26,7 +29,7 @@ pub fn Keeper.has_file(self) -> Bool { @file is not none }
 pub fn open(name: Str) -> (Ride, Keeper) {
   contents = read_file(name)
   riding = ride_file.decode(contents)
-  (riding, Keeper { file: FileInUse { name, saved: contents, latest: contents } })
+  (riding, Keeper { file: FileInUse { name, saved: contents } })
 }
 
 // What follows /save, or none if the line isn't that command.
@@ -49,19 +52,19 @@ pub fn Keeper.save(edit self, name: Str, riding: Ride) -> Text {
 pub fn Keeper.catch_up(edit self, riding: Ride) -> Text? {
   edit file = @file else return none
   contents = ride_file.encode(riding)
-  if contents == file.latest { return none }
-  file.latest = contents
+  if contents == (file.unsaved else file.saved) { return none }
+  file.unsaved = contents
   @try_to_save(copy file.name, contents)
 }
 
 // His last line as the writer leaves, if he has one.
 pub fn Keeper.farewell(edit self, riding: Ride) -> Text? {
-  FileInUse { name, saved, latest } = try copy @file
-  if latest != saved { return none }  // He has said "Not saved" already.
+  FileInUse { name, saved, unsaved } = try copy @file
+  if unsaved is not none { return none }  // He has said "Not saved" already.
 
   // The file may have been removed or changed since the last save.
   if not tasks.uncanceled(forever, () => is_holding(name, saved))
-      and @try_to_save(name, latest) is some(warning) {
+      and @try_to_save(name, saved) is some(warning) {
     return warning
   }
 
@@ -94,7 +97,7 @@ fn Keeper.write(edit self, name: Str, contents: [u8]) {
     }
   }
 
-  @file = FileInUse { name, saved: contents, latest: contents }
+  @file = FileInUse { name, saved: contents }
 }
 
 // The file in use has other names too, such as ./ride for ride.
