@@ -27,6 +27,8 @@ pub fn Keeper.has_file(self) -> Bool { @file is not none }
 
 // Reads a saved ride. The keeper has that file in use.
 pub fn open(name: Str) -> (Ride, Keeper) {
+  claim never uses files except [files.read]
+
   contents = read_file(name)
   riding = ride_file.decode(contents)
   (riding, Keeper { file: FileInUse { name, saved: contents } })
@@ -88,6 +90,17 @@ fn Keeper.try_to_save(edit self, name: Str, contents: [u8]) -> Text? {
 }
 
 fn Keeper.write(edit self, name: Str, contents: [u8]) {
+  claim if succeeds {
+    @file is some(file) and file.name == name and file.saved == contents and file.unsaved is none
+  }
+
+  claim if fails {
+    @file?.name == (old @file)?.name or (fails ChangedByOthers and @file is none)
+  }
+
+  claim if old @file is none { io.update never called }
+  claim never uses files except [io.save_new, io.update, files.read]
+
   if @file?.name == name {
     @replace(name, contents)
   } else {

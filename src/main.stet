@@ -145,6 +145,9 @@ fn resume_ride(name: Text) -> u8 {
 }
 
 fn print_ride(name: Text) -> u8 {
+  claim never uses files except [files.read]
+  claim never uses Stdin
+
   (riding, _) = open_saved(name) else return 2
   Console.print(
     if riding.so_far.lines.is_empty() { page.blank } else { page.souvenir(riding.so_far) }

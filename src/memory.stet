@@ -16,6 +16,11 @@ pub fn Memory.new() -> Memory { Memory { lessons: [] } }
 
 // A memory as it was saved, or none if its lessons are out of order.
 pub fn Memory.restore(take lessons: List<Lesson>) -> Memory? {
+  claim if result is some(memory) { memory.lessons == old lessons }
+  claim every earlier: Memory {
+    if earlier.lessons == old lessons { result is not none }
+  }
+
   if lessons.map(lesson => lesson.turn).is_sorted() { Memory { lessons } } else { none }
 }
 

@@ -58,6 +58,11 @@ pub type Flaw = breaks_rotation(at: Size) | unsound
 // A poem as it was saved. The operator's lines aren't judged again, since a later correction may
 // have shown that he repeated a sense.
 pub fn Poem.restore(take words: SixWords, take lines: List<Line>) -> Poem {
+  claim if succeeds { result.words == old words and result.lines == old lines }
+  claim every earlier: Poem {
+    if earlier.words == old words and earlier.lines == old lines { succeeds }
+  }
+
   if lines.size > form.line_count { fail Flaw.unsound }
   for at, line in lines {
     if misfit(words, at, line.text) is not none

@@ -65,6 +65,16 @@ pub fn Ride.restore(take words: SixWords, take progress: Progress) -> Ride {
   Ride { so_far, taught, turns, rng }
 }
 
+// Any ride can be restored, with nothing about it lost or changed, even by a field that's added
+// later.
+pub fn is_restored_whole(riding: Ride) -> ProofOnly<Bool> {
+  require not riding.is_over
+  claim succeeds and result
+
+  restored = Ride.restore(riding.so_far.words, riding.progress())
+  proof_only(identical(restored, riding))
+}
+
 pub fn Ride.prompt(self, has_file: Bool = false) -> Text {
   claim never panics
 
