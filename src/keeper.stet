@@ -42,6 +42,9 @@ pub fn save_request(line: Str) -> Text? {
 
 // Answers /save.
 pub fn Keeper.save(edit self, name: Str, riding: Ride) -> Text {
+  // A panic would lose the poem.
+  claim never panics
+
   if name.is_empty() {
     file = @file else return "No file is in use. {ride.reminder}"
     return "The file in use is {shown(file.name)}."
@@ -52,6 +55,8 @@ pub fn Keeper.save(edit self, name: Str, riding: Ride) -> Text {
 
 // Saves the ride if it has changed. Returns what to say if that fails.
 pub fn Keeper.catch_up(edit self, riding: Ride) -> Text? {
+  claim never panics
+
   edit file = @file else return none
   contents = ride_file.encode(riding)
   if contents == (file.unsaved else file.saved) { return none }
@@ -61,6 +66,8 @@ pub fn Keeper.catch_up(edit self, riding: Ride) -> Text? {
 
 // His last line as the writer leaves, if he has one.
 pub fn Keeper.farewell(edit self, riding: Ride) -> Text? {
+  claim never panics
+
   FileInUse { name, saved, unsaved } = try copy @file
   if unsaved is not none { return none }  // He has said "Not saved" already.
 
