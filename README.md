@@ -10,7 +10,7 @@ journey through it.
     tmp/main
 
 To watch a whole ride, run `tmp/main --seed 5 < test/poem.txt`. A seed gives the same answers to the
-same lines. Nothing is saved, so copy the poem from your terminal.
+same lines.
 
     Line 3 is yours. End on POST.
     Unused senses of post: mail, pole, station, job, online, notice, finish
@@ -27,7 +27,19 @@ same lines. Nothing is saved, so copy the poem from your terminal.
 | `/meant "a pony's name"` | give a sense that he doesn't know. He says which listed ones he may still use |
 | `/senses`, `/senses spring` | see what a word's senses mean, and where they were used |
 | `/poem`, `/undo`, `/help` | read the poem, take back your last turn, or list the commands |
+| `/save FILE` | keep the ride in a file, which he keeps up to date. `/save` alone says which is in use |
 | `/quit`, Ctrl-D or Ctrl-C | stop early, with the poem and the journeys so far |
+
+Once you've typed `/save ride`, each line, correction and `/undo` is in that file before the next
+prompt, so you can get off at any time, or just close the terminal.
+
+    tmp/main --resume ride    # go on, as if you had never left
+    tmp/main --print ride     # print the poem and the journeys
+
+He never writes over anything but this ride's own last save. If the name is taken, if another
+terminal has changed the file, or if the disk is full, he says `Not saved:` and why, and the ride
+goes on. Terminals take turns at saving, but he can't notice a change that some other program makes
+in the very instant of his save. The file isn't for editing by hand, and a changed one is refused.
 
 He goes by cue words, so if you range over a word's senses, expect to correct about two guesses in
 five. His lines are hand-written patterns, fitted around your images. He keeps your hyphens and the
@@ -37,6 +49,7 @@ New York just "York". Quoted speech doesn't start a sentence, so from `She said,
 he borrows "The river", capital and all.
 
 Each word has a file in src/stock/, and a new one needs a file there and an entry in src/stock.stet.
+A saved ride knows a sense by its position, so a new sense goes last.
 
 ## What's proved
 - Each stanza takes the end words of the one before in the sestina's spiral, and the envoi has all
@@ -62,9 +75,16 @@ Each word has a file in src/stock/, and a new one needs a file there and an entr
 - `/undo` takes back your last line and any answer to it. A refused line, a refused `/meant` and any
   other command leave the poem as it was. No line that you enter ends the ride but `/quit`, or a
   blank one once the poem is finished.
-- No command can crash the ride, and nor can laying out the prompt or the final poem and journeys.
-  That guessing at a line and answering it can't crash is only tested, so the proofs above are about
-  the turns that finish.
+- Any ride can be restored from its words and its saved progress, and is then the very same ride,
+  down to your corrections and his next random choice. No restored poem breaks the rotation.
+  Writing those parts as bytes, reading them back and finding the words in the stock are only tested.
+- A save that works puts that name in use. One that fails leaves the name in use as it was, or leaves
+  none if he found the file changed. With no file in use, he can only make a file under a free name.
+  That he notices a change to the file in use, and what a save leaves on the disk, are only tested.
+- `--print` changes no file and doesn't ask for input, and opening a ride changes no file.
+- No command or save can crash the ride, and nor can laying out the prompt or the final poem and
+  journeys. That guessing at a line and answering it can't crash is only tested, so the proofs above
+  are about the turns that finish.
 
 ## What's only tested
 Besides what's named above: the guesses from cues, which sense he takes once all are used, the order
@@ -76,3 +96,8 @@ Random rides with corrections, typing mistakes and undos are compared with a sep
 rules, in src/model.tests. It checks each prompt, each reply to a correction, each guess that
 follows one, and the sense and image of each of his lines. The spelling of names and hyphenated
 words is tested on random lines, and test/interrupt.py presses Ctrl-C on a real terminal.
+
+In those rides, a twin is saved and resumed before every line, and has to give the same answers.
+src/saving.tests runs the whole program on a simulated disk, with kills, power cuts and disk errors
+during a save, Ctrl-C at each step of one, and three terminals that save at once. test/saving.py
+kills it on a real disk. The refusal of bad files is tested on every cut and changed byte of a sample.
