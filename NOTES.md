@@ -1,19 +1,17 @@
 # Notes
 
 ## Open questions about the spec
-- **What if `/save` names the file in use, and something else has changed that file?** A refused
-  `/save` doesn't change which file is in use, but a changed file is no longer in use. He follows
-  the second rule, since he could never keep that file up to date.
-- **Is a file up to date if it was removed or changed after my last change?** No, so he looks once
-  more as I leave. He writes a removed one again. For a changed one, the last line is `Not saved:`
-  in place of "To go on".
+- **What if I send back a line, and the poem's other lines have all the word's other senses?** That
+  can happen once the word has come around seven times. `/again` calls for another sense, but any
+  other would be a repeat while the one that I sent back is unused, against rules 2 and 8. He keeps
+  those rules, so he says the same sense in other words. In the envoi, that goes for each word alone.
 
 ## Rules that must always hold
 1. Every line ends on the word that the sestina's rotation calls for, whoever wrote it.
 2. The operator never repeats a sense of a word while an unused one remains. My lines count as uses.
 3. When I correct a guess, the sense that I meant counts as used from then on, and his wrong guess
    doesn't.
-4. The operator builds his line from an image in my lines, whenever he has found one.
+4. The operator builds his line from an image in my lines above it, whenever he has found one.
 5. My lines stay as I wrote them, and nothing that I mistype costs me the poem.
 6. The finished poem comes with each word's journey, which shows the senses as I corrected them.
 7. Once I've corrected a line, he guesses a line much like it my way for the rest of the ride,
@@ -25,6 +23,10 @@
 11. However the program stops, even if it's killed, the file in use opens. It has all that I did
     before the last prompt, unless he said `Not saved:`.
 12. Saving overwrites nothing but this ride's own last save, and never costs me the poem.
+13. `/again` changes only the line of his that I sent back, and never to the same one word for word.
+    Every other line, guess and correction stays as it was.
+14. An `/again` that's refused changes nothing, not even his later answers. A ride in which I send
+    nothing back has the same lines for its seed as before there was an `/again`.
 
 ## Other rules
 - The writer has the odd lines, and so the first and the last.
@@ -43,6 +45,14 @@
 - He never guesses what a sense in the writer's own words means, or asks. He follows his thanks with
   the word's unused senses, if it has any, and the command that would name one of them.
 - A correction never rewrites a line of the operator's, even if it shows that he repeated a sense.
+- `/again` sends back his latest line, and `/again 8` line 8, as often as I like, even in a finished
+  poem. It's refused for a line of mine, a number that isn't in the poem, or anything but the digits
+  0 to 9. Space or zeros before the number don't matter.
+- In place of a line that was sent back, he takes each end word in another sense, which no line
+  above or below has. The old sense is then unused, so a second `/again` may bring it back. `/undo`
+  never brings the old line back.
+- His new line takes its imagery from my lines above it, and its style from the one just above. If
+  those have no image, he uses what's around the carousel, even if a later line has one.
 - A line that mostly repeats a corrected one is guessed to have the corrected sense. If it repeats
   several, the one that was typed last decides, whether or not it's still in the poem, and
   whichever was corrected last.
@@ -65,12 +75,15 @@
 - The name after `/save` is taken as typed, but for the space at its ends. So quotes and `~` are
   part of it. He makes no folders.
 - `/save` refuses a name that's taken, unless it leads to the file in use, as `./ride` does to
-  `ride`. One that's refused or fails doesn't change which file is in use. One that works leaves the
-  earlier file as it stands.
+  `ride`. One that's refused or fails doesn't change which file is in use, unless it names that file
+  and finds it changed. One that works leaves the earlier file as it stands.
 - If something else has changed the file in use, or put a folder in its place, he leaves it alone
   and no file is then in use. If it was only removed, he writes it again.
+- He looks at the file in use once more as I leave. He writes a removed one again. For a changed
+  one, the last line is `Not saved:` in place of "To go on".
 - After any other failure to save, the last good save stays whole. He tries again at my next line,
-  correction or `/undo` that changes the ride, or when `/save` names that file, but not as I leave.
+  correction, `/again` or `/undo` that changes the ride, or when `/save` names that file, but not as
+  I leave.
 - If another terminal is saving the same file, he waits 5 seconds for it, and then that save fails.
 - While no file is in use, the heading of each stanza after the first, and of the envoi, is followed
   by a reminder to save.
