@@ -38,6 +38,33 @@ test "a seed repeats a ride, and another changes it" with scenarios {
   })
 }
 
+test "seed 5 gives the lines that it always has" with scenarios {
+  scenarios.run(main, autostart: false, () => {
+    lines = final_poem(play(whole_poem, "--seed 5"))
+    expect List.filled_by(19, turn => lines[2 * turn + 1]) == [
+      "I see my grandmother now in a different light.",
+      "Her goat is mastermind to a smuggling ring.",
+      "The orchard will wait; on that, at least, I bank.",
+      "The dark has seen her kitchen, and crouches to spring.",
+      "The herons laugh once, and all our hearts are light.",
+      "I photograph the kettle, then delete the post.",
+      "The letters slide as the plane begins to bank.",
+      "All round the city the baited traps will spring.",
+      "I sell the suitcase before the prices fall.",
+      "Have you seen the night? asks each flyer I post.",
+      "I keep my window warm, like the coals I bank.",
+      "All talk of my narrow mattress now has a hollow ring.",
+      "The river sweeps her blue apron over the fall.",
+      "The old dog stands guard and will not quit the post.",
+      "The hares go wading through the evening light.",
+      "I pledge the slow train my hand, and give my ring.",
+      "The long cloud has seen proud empires rise and fall.",
+      "The sentry walks home, each step so full of spring.",
+      "I leave you the candle, the sawdust of the ring, and a clerk's well-salaried post.",
+    ]
+  })
+}
+
 test "a line that's refused costs nothing" with scenarios {
   scenarios.run(main, autostart: false, () => {
     junk: List<u8> = [0xff, '\n']

@@ -1,3 +1,4 @@
+import codec
 import random
 import ./poem { Use }
 import ./samples
@@ -28,6 +29,23 @@ test "a ride reads back as it was saved" {
   contents = encode(sample_ride())
   expect decode(contents).so_far == sample_ride().so_far
   expect encode(decode(contents)) == contents
+}
+
+// The first version that had /save wrote this, after one line and a correction.
+const early_file = """
+  U2l4IFdvcmRzIG9uIGEgQ2Fyb3VzZWw6IGEgc2F2ZWQgcmlkZQooYIrIgk6FPfaEog3fU3Bn2MdkHz3y8BiB9+bsH9RI
+  WIhFkMvfHx7dQhw5j4HkH5xJQykjPOLLoQQ4DDFD6EXY8wABwSPBAVgoTXkgZ3JhbmRhZCBtZW5kZWQgaXQgd2l0aCBv
+  bmUgbmV3IHNwcmluZwGiBP0BMUMKX9jzoQM4DCQo6EUAAcEjwQEB4FgoTXkgZ3JhbmRhZCBtZW5kZWQgaXQgd2l0aCBv
+  bmUgbmV3IHNwcmluZ6EDOAwkKOhFAQDBI8EDAEdncmFuZGFkWDNJIHRoaW5rIG9mIG15IGdyYW5kYWQsIGFuZCBteSBv
+  bGQgaGVhcnQgZ3Jvd3MgbGlnaHRmRnNwcmluZ0VsaWdodERwb3N0RHJpbmdEZmFsbERiYW5r
+  """
+
+test "a ride that an earlier version saved opens, and goes on as it did there" {
+  var riding = decode(codec.from_base64(early_file) else panic("it's base64"))
+  expect riding.so_far.lines[1].text == "I think of my grandad, and my old heart grows light"
+  expect riding.hear("/senses spring").contains("a coil of metal (line 1)\n")
+  expect riding.hear("She tied her goat to a crooked post")
+    .contains("   4  For her goat let all the steeple bells now ring\n")
 }
 
 test "a file that's cut anywhere, added to, or changed in any one byte is refused" {
