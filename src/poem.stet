@@ -101,6 +101,19 @@ pub fn Poem.add(edit self, take line: Line) {
   @lines.push(line)
 }
 
+// Puts a new line in place of one of the operator's, or fails and leaves the poem as it was.
+pub fn Poem.replace(edit self, at: Size, take line: Line) {
+  require at < @lines.size and form.author(at) is :operator
+  proved require line.uses.map(use => use.seat) == form.seats(at)
+  proved require every use in line.uses { @is_fair_at(at, use) }
+  claim fails == (misfit(@words, at, (old line).text) is not none)
+  claim @lines == if succeeds { (old @lines).with_item_at(at, old line) } else { old @lines }
+  claim @words == old @words
+
+  if misfit(@words, at, line.text) is some(reason) { fail reason }
+  @lines[at] = line
+}
+
 // Removes the writer's last line, and the operator's answer to it.
 pub fn Poem.take_back(edit self) {
   require @lines.size > 0
@@ -205,6 +218,31 @@ pub fn Poem.neglected_senses(self, seat: Seat) -> List<Size> {
   [oldest]
 }
 
+// The senses that the operator may choose from when this line of his is sent back.
+pub fn Poem.senses_to_replace(self, at: Size, seat: Seat) -> List<Size> {
+  require at < @lines.size
+  claim result.size > 0
+  claim every sense in result { @is_fair_at(at, Use { seat, meaning: :listed(sense) }) }
+
+  unused = @unused_senses(seat)
+  if not unused.is_empty() { return unused }
+  var others = List<Size>()
+  for sense in 0..@words[seat].senses.size {
+    // Only this line has the sense. He keeps it, or he'd repeat another while it went unused.
+    if not @is_heard_elsewhere(at, seat, sense) { return [sense] }
+    if not @lines[at].has_sense(seat, sense) { others.push(sense) }
+  }
+
+  // A word that has just one sense has no other to offer.
+  oldest = others.min_by(sense => @turn_of(seat, sense)) else return [0]
+  [oldest]
+}
+
+fn Poem.is_heard_elsewhere(self, at: Size, seat: Seat, sense: Size) -> Bool {
+  @lines[..at].any(line => line.has_sense(seat, sense))
+    or @lines[at + 1..].any(line => line.has_sense(seat, sense))
+}
+
 fn Poem.turn_of(self, seat: Seat, sense: Size) -> Size {
   @last_heard(seat, sense) else panic("every sense has been used")
 }
@@ -213,6 +251,11 @@ pub spec fn Poem.is_used(self, seat: Seat, sense: Int) -> Bool { is_used_in(@lin
 
 // Whether the operator may make this use in the poem's next line.
 pub spec fn Poem.is_fair(self, use: Use) -> Bool { is_fair_after(@words, @lines, use) }
+
+// Whether he may make it in place of one of its lines. All the others count, above and below.
+pub spec fn Poem.is_fair_at(self, at: Size, use: Use) -> Bool {
+  at < @lines.size and is_fair_after(@words, @lines[..at] + @lines[at + 1..], use)
+}
 
 spec fn is_used_in(lines: [Line], seat: Seat, sense: Int) -> Bool {
   any line in lines {

@@ -89,3 +89,41 @@ test "a wrong guess stays used if another line has that sense" {
   poem.correct(12, 0, :own("a surname"))
   expect poem.unused_senses(2) == [2]
 }
+
+test "a line of his is replaced only by one that has its end word" {
+  var poem = blank_poem()
+  for _ in 0..3 { poem.write(0) }
+
+  uses: List<Use> = [Use { seat: 1, meaning: :listed(2) }]
+  expect poem.replace(1, Line { text: "a new post", uses }) fails Misfit.wrong_end(1)
+  expect poem.unused_senses(1) == [1, 2]
+  poem.replace(1, Line { text: "a new light", uses })
+  expect poem.lines.map(line => line.text) == ["spring", "a new light", "post"]
+  expect poem.unused_senses(1) == [0, 1]
+}
+
+test "a line that's sent back gets a sense that no line has, or else keeps the only free one" {
+  var poem = blank_poem()
+
+  // The second word ends lines 2, 10 and 17, of which the writer has the last.
+  for _ in 0..2 { poem.write(2) }
+
+  expect poem.senses_to_replace(1, 1) == [1, 2]
+  for _ in 2..10 { poem.write(2) }
+
+  expect poem.senses_to_replace(1, 1) == [2]
+  for _ in 10..17 { poem.write(2) }
+
+  expect poem.senses_to_replace(1, 1) == [0] and poem.senses_to_replace(9, 1) == [1]
+}
+
+test "if other lines have every sense, it gets the one that has waited longest, but not its own" {
+  var poem = blank_poem()
+
+  // Lines 2, 10, 17, 21, 30 and 31 have the second word, in the senses 0, 1, 2, 2, 0 and 2.
+  for _ in 0..31 { poem.write(2) }
+
+  expect poem.senses_to_replace(1, 1) == [1]
+  poem.correct(16, 0, :listed(1))
+  expect poem.neglected_senses(1) == [1] and poem.senses_to_replace(9, 1) == [0]
+}
