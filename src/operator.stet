@@ -2,7 +2,7 @@
 import random { Rng }
 import ./dictionary { Sense }
 import ./english
-import ./form { Seat }
+import ./form { LineIndex, Seat }
 import ./imagery { Image }
 import ./poem { Line, Poem, SixWords, Use }
 
@@ -24,6 +24,14 @@ const envoi_patterns: List<Text> = [
   "remember *, <1>, <2>",
 ]
 
+// What he has chosen for a line, before he puts it into words.
+data Idea {
+  image: Image,
+  uses: List<Use>,
+  pattern: Text,
+  spares: List<Text>,  // Patterns for the same senses, of which at least one isn't his choice.
+}
+
 // Adds the operator's line to the poem.
 pub fn take_turn(edit so_far: Poem, edit rng: Rng) {
   require so_far.lines.size < form.line_count and form.author(so_far.lines.size) is :operator
@@ -34,40 +42,81 @@ pub fn take_turn(edit so_far: Poem, edit rng: Rng) {
   claim is_answer(so_far.words, (old so_far).lines, so_far.lines[so_far.lines.size - 1])
 
   at = so_far.lines.size
-  image = pick_image(so_far, edit rng)
-  end_seat = form.end_seat(at)
-  end_sense = pick_sense(so_far, end_seat, edit rng)
-  ending = so_far.words[end_seat].senses[end_sense]
-  var uses = List<Use>(), pattern = ""
-  if form.middle_seat(at) is some(seat) {
-    sense = pick_sense(so_far, seat, edit rng)
-    uses.push(Use { seat, meaning: :listed(sense) })
-    pattern = envoi_pattern(so_far.words[seat].senses[sense], ending, edit rng)
-  } else {
-    pattern = stanza_pattern(ending, image, edit rng)
-  }
-
-  uses.push(Use { seat: end_seat, meaning: :listed(end_sense) })
-  text = in_style_of(so_far.lines[at - 1].text, fill(pattern, image))
-  so_far.add(Line { text, uses, borrowed: image.noun }) catch _ {
+  idea = pick_idea(so_far, at, edit rng)
+  so_far.add(write_out(so_far, at, idea, idea.pattern)) catch _ {
     panic("each of a word's patterns ends on that word")
   }
 }
 
-fn pick_sense(so_far: Poem, seat: Seat, edit rng: Rng) -> Size {
-  claim so_far.is_fair(Use { seat, meaning: :listed(result) })
+// The line is the poem's next, or one that was sent back.
+fn pick_idea(so_far: Poem, at: LineIndex, edit rng: Rng) -> Idea {
+  require at <= so_far.lines.size
 
-  choices = so_far.neglected_senses(seat)
+  image = pick_image(so_far, at, edit rng)
+  end_seat = form.end_seat(at)
+  end_sense = pick_sense(so_far, at, end_seat, edit rng)
+  ending = so_far.words[end_seat].senses[end_sense]
+  var uses = List<Use>(), pattern = "", spares = List<Text>()
+  if form.middle_seat(at) is some(seat) {
+    sense = pick_sense(so_far, at, seat, edit rng)
+    uses.push(Use { seat, meaning: :listed(sense) })
+    middle = so_far.words[seat].senses[sense]
+    pattern = envoi_pattern(middle, ending, edit rng)
+    spares = envoi_patterns.map(frame => with_keepsakes(frame, middle, ending))
+  } else {
+    pattern = stanza_pattern(ending, image, edit rng)
+    spares = [for_kind(ending, image), ending.anything]
+  }
+
+  uses.push(Use { seat: end_seat, meaning: :listed(end_sense) })
+  Idea { image, uses, pattern, spares }
+}
+
+fn write_out(so_far: Poem, at: Size, idea: Idea, pattern: Str) -> Line {
+  text = in_style_of(so_far.lines[at - 1].text, fill(pattern, idea.image))
+  Line { text, uses: idea.uses, borrowed: idea.image.noun }
+}
+
+// Writes a new line in place of one of his that was sent back.
+pub fn try_again(edit so_far: Poem, at: Size, edit rng: Rng) {
+  require at < so_far.lines.size and form.author(at) is :operator
+
+  sent_back = english.words(so_far.lines[at].text)
+  idea = pick_idea(so_far, at, edit rng)
+
+  // If he has had to keep the senses, his first idea may be the very line that was sent back.
+  for pattern in [idea.pattern] + idea.spares {
+    line = write_out(so_far, at, idea, pattern)
+    if english.words(line.text) == sent_back { continue }
+    so_far.replace(at, line) catch _ { panic("each of a word's patterns ends on that word") }
+    return
+  }
+
+  panic("each sense has patterns that differ")
+}
+
+fn pick_sense(so_far: Poem, at: Size, seat: Seat, edit rng: Rng) -> Size {
+  spec use = Use { seat, meaning: :listed(result) }
+  claim if at < so_far.lines.size { so_far.is_fair_at(at, use) } else { so_far.is_fair(use) }
+
+  choices = if at < so_far.lines.size {
+    so_far.senses_to_replace(at, seat)
+  } else {
+    so_far.neglected_senses(seat)
+  }
+
   choices[rng.below(choices.size)]
 }
 
 // Leans toward the newest image that he hasn't yet borrowed.
-fn pick_image(so_far: Poem, edit rng: Rng) -> Image {
-  claim is_current(so_far.words, so_far.lines, result)
+fn pick_image(so_far: Poem, at: Size, edit rng: Rng) -> Image {
+  require at <= so_far.lines.size
+  claim is_current(so_far.words, so_far.lines[..at], result)
 
+  above = so_far.lines[..at]
   var candidates = List<(Int, Image)>()
-  for age, images in current_imagery(so_far) {
-    invariant every candidate in candidates { is_current(so_far.words, so_far.lines, candidate.1) }
+  for age, images in current_imagery(so_far.words, above) {
+    invariant every candidate in candidates { is_current(so_far.words, above, candidate.1) }
 
     for image in images {
       times_borrowed = so_far.lines.count(line => line.borrowed == image.noun)
@@ -79,16 +128,17 @@ fn pick_image(so_far: Poem, edit rng: Rng) -> Image {
   image
 }
 
-// The images of the writer's latest lines, newest line first.
-fn current_imagery(so_far: Poem) -> List<List<Image>> {
+// The images of the writer's latest lines among these, newest line first.
+fn current_imagery(words: SixWords, lines: [Line]) -> List<List<Image>> {
+  require lines.size <= form.line_count
   claim every images in result {
-    every image in images { is_current(so_far.words, so_far.lines, image) }
+    every image in images { is_current(words, lines, image) }
   }
 
-  end_words = so_far.word_names()
+  end_words = words.map(word => word.name)
   var found = List<List<Image>>()
-  for at, line in reverse so_far.lines {
-    invariant found.size == min(vivid_lines_from(so_far.words, so_far.lines, at), lines_in_mind)
+  for at, line in reverse lines {
+    invariant found.size == min(vivid_lines_from(words, lines, at), lines_in_mind)
 
     if form.author(at) is :operator or found.size == lines_in_mind { continue }
     images = imagery.in_line(line.text, end_words)
@@ -102,20 +152,26 @@ fn current_imagery(so_far: Poem) -> List<List<Image>> {
 fn stanza_pattern(sense: Sense, image: Image, edit rng: Rng) -> Text {
   claim is_stanza_pattern(sense, result)
 
-  if rng.below(5) == 0 { return sense.anything }
+  if rng.below(5) == 0 or image.kind is :other { sense.anything } else { for_kind(sense, image) }
+}
+
+// An image of no known kind comes closest to a thing.
+fn for_kind(sense: Sense, image: Image) -> Text {
   match image.kind {
     :being => sense.being
     :place => sense.place
-    :thing => sense.thing
-    :other => sense.anything
+    :thing | :other => sense.thing
   }
 }
 
 fn envoi_pattern(middle: Sense, ending: Sense, edit rng: Rng) -> Text {
   claim is_envoi_pattern(middle, ending, result)
 
-  pattern = envoi_patterns[rng.below(envoi_patterns.size)]
-  pattern.replace("<1>", middle.keepsake).replace("<2>", ending.keepsake)
+  with_keepsakes(envoi_patterns[rng.below(envoi_patterns.size)], middle, ending)
+}
+
+fn with_keepsakes(frame: Str, middle: Sense, ending: Sense) -> Text {
+  frame.replace("<1>", middle.keepsake).replace("<2>", ending.keepsake)
 }
 
 pub fn fill(pattern: Str, image: Image) -> Text {

@@ -1,3 +1,4 @@
+import ./dictionary { Word }
 import ./stock
 
 fn blank_poem() -> Poem {
@@ -61,7 +62,8 @@ test "the current imagery is that of the writer's last three lines that had any"
     _ = answer(edit so_far, opening, 1)
   }
 
-  expect current_imagery(so_far).map(images => images.map(image => image.noun).join(" "))
+  expect current_imagery(so_far.words, so_far.lines)
+      .map(images => images.map(image => image.noun).join(" "))
     == ["crow", "kettle cup", "barn"]
 }
 
@@ -97,4 +99,48 @@ test "a sentence is over whatever closes around its last mark" {
   mark = each(".", "!", "?")
   expect in_style_of("and so to spring{mark}{closing}", "the post") == "The post."
   expect in_style_of("and so. To spring,{closing}", "the post") == "the post."
+}
+
+test "a line that's sent back takes its image and its style from above, never from below" (
+  seed: Int,
+) {
+  var so_far = blank_poem(), rng = random.new(seed)
+  for opening in ["and so to", "A fox in", "a kettle in"] { _ = answer(edit so_far, opening, seed) }
+
+  for at in [1, 3] { try_again(edit so_far, at, edit rng) }
+
+  (second, fourth) = (so_far.lines[1].text, so_far.lines[3].text)
+  expect scenery.any(image => second.contains(image.phrase))
+  expect second.starts_with("I ") or not english.is_capitalized(second)
+  expect fourth.lower_ascii().contains("the fox") and english.is_capitalized(fourth)
+}
+
+test "with one image and one sense to say, he still finds other words, for any sense in stock" {
+  opening = each("a fox in", "a barn in", "a kettle in", "a window in", "I met Daisy in")
+  (first, sense) = (each(0, 6), each(0..7))
+  var rng = random.new(sense)
+  var so_far = Poem(stock.words[first..first + 6].map(word => {
+    Word { name: word.name, senses: [word.senses[sense]] }
+  }))
+
+  for at in 1..form.line_count by 2 {
+    _ = answer(edit so_far, opening, at)
+    for _ in 0..4 {
+      before = english.words(so_far.lines[at].text)
+      try_again(edit so_far, at, edit rng)
+      expect english.words(so_far.lines[at].text) != before
+    }
+  }
+}
+
+test "another capital or hyphen doesn't make another line" (seed: Int) {
+  var rng = random.new(seed)
+  var so_far =
+    Poem(stock.words[..6].map(word => Word { name: word.name, senses: word.senses[..1] }))
+  _ = answer(edit so_far, "the half-moon, the half moon, the Half Moon in", seed)
+  for _ in 0..10 {
+    before = so_far.lines[1].text.lower_ascii().replace("-", " ")
+    try_again(edit so_far, 1, edit rng)
+    expect so_far.lines[1].text.lower_ascii().replace("-", " ") != before
+  }
 }
