@@ -18,6 +18,7 @@ pub const help = """
     /senses [WORD]  explain the senses of the word that's coming up, or of another
     /poem           read the poem so far
     /undo           take back your last line, and my answer
+    /again [LINE]   send back my latest line, or another of mine, as in /again 8
     /save FILE      keep this ride in a file, to go on with another day
     /quit           get off early, with what we've written
   """
@@ -247,6 +248,7 @@ fn Ride.obey(edit self, command: Str) -> Text {
     "poem" => page.draft(@so_far)
     "undo" | "quit" if rest is not none => "Type /{name} by itself."
     "undo" => @undo()
+    "again" => @send_back(rest else "")
     "help" => help
     "quit" => @get_off()
     else => "I don't know /{name}. Try /help."
@@ -262,6 +264,37 @@ fn Ride.undo(edit self) -> Text {
   if @so_far.lines.is_empty() { return "There's nothing to take back." }
   @so_far.take_back()
   "Back we go, to line {@so_far.lines.size + 1}."
+}
+
+fn Ride.send_back(edit self, request: Str) -> Text {
+  match which_line(request, @so_far.lines.size) {
+    :his(at) => {
+      operator.try_again(edit @so_far, at, edit @rng)
+      "Let me try line {at + 1} again.\n\n{announce(@so_far, at)}"
+    }
+    :yours(at) => "Line {at + 1} is yours, not mine."
+    :no_such_line => "I have no such line."
+    :not_a_number => "Type /again, or /again and a line number."
+  }
+}
+
+type SentBack = his(at: Size) | yours(at: Size) | no_such_line | not_a_number
+
+// Reads what follows /again, in a poem that has this many lines.
+fn which_line(request: Str, size: Size) -> SentBack {
+  require size <= form.line_count
+
+  digits = unicode.trim(request)
+  if not digits.bytes.all(byte => byte.is_digit()) { return :not_a_number }
+  number = if digits.is_empty() {
+    size - size % 2
+  } else {
+    digits.parse_digits(10) else return :no_such_line  // It's too large for an Int.
+  }
+
+  if number == 0 or number > size { return :no_such_line }
+  at = number - 1
+  if form.author(at) is :operator { :his(at) } else { :yours(at) }
 }
 
 fn Ride.show_senses(self, names: [Text]) -> Text {
@@ -349,6 +382,11 @@ fn add_writers_line(edit so_far: Poem, taught: Memory, text: Str, turn: Size) ->
 fn add_operators_line(edit so_far: Poem, edit rng: Rng) -> Text {
   at = so_far.lines.size
   operator.take_turn(edit so_far, edit rng)
+  announce(so_far, at)
+}
+
+// A line of the operator's, with its number and its senses.
+fn announce(so_far: Poem, at: Size) -> Text {
   var rows: List<Text> = [page.numbered(so_far, at)]
   for use in so_far.lines[at].uses {
     gloss = page.gloss(so_far, use.seat, use.meaning)
