@@ -46,6 +46,7 @@ test "a ride that an earlier version saved opens, and goes on as it did there" {
   expect riding.hear("/senses spring").contains("a coil of metal (line 1)\n")
   expect riding.hear("She tied her goat to a crooked post")
     .contains("   4  For her goat let all the steeple bells now ring\n")
+  expect riding.hear("/again 2").starts_with("Let me try line 2 again.")
 }
 
 test "a file that's cut anywhere, added to, or changed in any one byte is refused" {

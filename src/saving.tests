@@ -126,7 +126,7 @@ test "a file that something else has changed is left alone, and no longer in use
     other: Text? = each(some("shopping"), some(""), none)
     remove_file("ride")
     if other is some(text) { write_file("ride", text) } else { make_folder("ride") }
-    expect is_refusal(enter(app, each(goat, "/undo", "/save ride", "/save ./ride")))
+    expect is_refusal(enter(app, each(goat, "/undo", "/again", "/save ride", "/save ./ride")))
     expect enter(app, "/save").starts_with("No file is in use.")
     expect not is_refusal(enter(app, "/meant 1 coil"))
     expect read_file("ride") == other
@@ -220,6 +220,23 @@ test "a correction of a line that was taken back survives a kill" with scenarios
     expect again.stdout().starts_with("Welcome back.\n\nThe page is blank.\n")
     expect enter(again, "My granddad mended it with one new spring")
       .contains("to mean: a pony's name.")
+  })
+}
+
+test "a line that was sent back stays so after a kill, and the ride goes on the same"
+    with scenarios {
+  scenarios.run(main.main, autostart: false, () => {
+    arguments = "--seed {each(1..4)}"
+    (app, straight) = (start_command(arguments), start_command(arguments))
+    for line in [six, "/save ride", grandad, goat] { _ = enter(app, line) }
+
+    new_line = copy enter(app, "/again 2").lines()[2].trim_prefix("   2  ")
+    app.signal(:kill)
+    expect sit("--print ride", []).contains("\n    {grandad}\n    {new_line}\n    {goat}\n")
+    for line in [six, "/save other", grandad, goat, "/again 2"] { _ = enter(straight, line) }
+
+    resumed = resume("ride")
+    for line in ["/again", apples] { expect enter(resumed, line) == enter(straight, line) }
   })
 }
 

@@ -18,8 +18,9 @@ grep -q '^SPRING rode 1 time' out
   printf 'I met '
   yes "Robin Daisy-Ann" | head -n 50000 | tr '\n' ' '
   echo "in spring"
+  echo "/again"
 } | timeout 40 "$PROGRAM" > out
-grep -q '^   2  .*Robin Daisy-Ann Robin' out
+test "$(grep -c '^   2  .*Robin Daisy-Ann Robin' out)" = 2
 
 # A line is compared with a corrected one. That takes seconds, or minutes if it's word by word.
 long_line() { seq -f "$1%.0f" 200000 | tr '\n' ' '; echo spring; }
