@@ -28,7 +28,7 @@ table Opening  | text: Str                | images: Str {
 const scenery = "the painted horse,the fairground,the paper ticket,the wheezing organ"
 
 type Pick = Int where 0 <= it < 100
-type Move = write(Pick) | correct(Pick, Pick) | own_sense(Pick) | undo | mistype(Text)
+type Move = write(Pick) | correct(Pick, Pick) | own_sense(Pick) | undo | again(Pick) | mistype(Text)
 
 // One appearance of a word, in the sense that was last announced for it.
 data Heard { line: Int, word: Text, gloss: Text }
@@ -185,15 +185,15 @@ fn Model.write(edit self, pick: Pick) {
     @heard.push(Heard { line, word, gloss })
   }
 
-  if line < 39 { @check_answer(line + 1, reply) }
+  if line < 39 { @lines.push(@check_answer(line + 1, reply)) }
 }
 
-fn Model.check_answer(edit self, line: Int, reply: Str) {
+// Notes the senses that he announced, and returns his line.
+fn Model.check_answer(edit self, line: Int, reply: Str) -> Text {
   answer = between(reply, " {line}  ", "\n")
   needed = @words_of(line)
   bare = answer.trim_chars(ascii_set(".?"))
   expect bare.ends_with(" {needed[needed.size - 1]}")
-  @lines.push(answer)
   var announced = List<Sense>()
   for word in needed {
     gloss = between(reply, "My \"{word}\" means: ", ".\n")
@@ -205,12 +205,13 @@ fn Model.check_answer(edit self, line: Int, reply: Str) {
   }
 
   // His words say the senses that he announced, around a current image.
-  expect image_in(answer, patterns_for(announced)) is some(image) and @current_images().has(image)
+  expect image_in(answer, patterns_for(announced)) is some(image) and @images_above(line).has(image)
   expect plain_words(answer).filter(word => @names.has(word)) == needed
+  answer
 }
 
-fn Model.current_images(self) -> List<Text> {
-  recent = @openings.map(opening => opening.images).filter(images => images != "")
+fn Model.images_above(self, line: Int) -> List<Text> {
+  recent = @openings[..line / 2].map(opening => opening.images).filter(images => images != "")
   listed = if recent.is_empty() { copy scenery } else { recent.last_items(3).join(",") }
   listed.split(',').map(image => copy image)
 }
@@ -255,6 +256,37 @@ fn Model.undo(edit self) {
   @heard.retain(each => each.line <= count)
 }
 
+// With no number, it's his latest line.
+fn Model.again(edit self, number: Int?) {
+  before = ride_file.encode(@riding)
+  reply = @type_in(if number is some(typed) { "/again {typed}" } else { "/again" })
+  line = number else if @lines.size == 39 { 38 } else { @lines.size }
+  if line < 1 or line > @lines.size {
+    expect reply == "I have no such line." and ride_file.encode(@riding) == before
+  } else if line % 2 == 1 {
+    expect reply == "Line {line} is yours, not mine." and ride_file.encode(@riding) == before
+  } else {
+    @check_new_line(line, reply + "\n")
+  }
+
+  expect @riding.so_far.lines.map(each => each.text) == @lines
+}
+
+fn Model.check_new_line(edit self, line: Int, reply: Str) {
+  expect reply.starts_with("Let me try line {line} again.\n")
+  sent_back = @heard.filter(each => each.line == line)
+  @heard.retain(each => each.line != line)
+  could_change = sent_back.filter(each => @unused(each.word).any(name => {
+    senses_of(each.word).any(sense => sense.name == name and sense.gloss != each.gloss)
+  }))
+
+  answer = @check_answer(line, reply)
+  expect plain_words(answer) != plain_words(@lines[line - 1])
+  expect not could_change.any(each => @heard.has(each))
+  @lines[line - 1] = answer
+  @heard.sort_by(each => each.line)
+}
+
 test "any ride agrees with a model of the rules" (seed: Int, moves: List<Move>) {
   var rng = random.new(seed)
   words = rng.sample(stock.words, 6)
@@ -265,6 +297,7 @@ test "any ride agrees with a model of the rules" (seed: Int, moves: List<Move>) 
       :correct(pick, sense) => model.correct(pick, sense)
       :own_sense(pick) => model.correct(pick, none)
       :undo => model.undo()
+      :again(pick) => model.again(if pick < 20 { none } else { pick % (model.lines.size + 2) })
       :mistype(text) => for typed in ["{text} oops", "/meant oops {text}", "/senses {text}"] {
         _ = model.type_in(typed)
       }
@@ -277,6 +310,9 @@ test "any ride agrees with a model of the rules" (seed: Int, moves: List<Move>) 
     model.correct(rng.below(100), rng.below(100))
   }
 
+  for _ in 0..4 { model.again(2 + 2 * rng.below(19)) }
+
+  model.again(none)
   expect model.riding.so_far.lines.map(line => line.text) == model.lines
   for seat, name in model.names {
     stops = page.journey(model.riding.so_far, seat).lines()[1..8].map(stop => copy stop)
@@ -299,6 +335,7 @@ test "a ride that's taken back and rewritten over and over agrees with the model
       model.correct(rng.below(100), if rng.below(4) > 0 { rng.below(100) } else { none })
     }
 
+    model.again(rng.below(12))
     for _ in 0..=rng.below(5) { model.undo() }
   }
 }
