@@ -73,6 +73,8 @@ fn pick_idea(so_far: Poem, at: LineIndex, edit rng: Rng) -> Idea {
 }
 
 fn write_out(so_far: Poem, at: Size, idea: Idea, pattern: Str) -> Line {
+  require 0 < at <= so_far.lines.size
+
   text = in_style_of(so_far.lines[at - 1].text, fill(pattern, idea.image))
   Line { text, uses: idea.uses, borrowed: idea.image.noun }
 }
@@ -80,6 +82,8 @@ fn write_out(so_far: Poem, at: Size, idea: Idea, pattern: Str) -> Line {
 // Writes a new line in place of one of his that was sent back.
 pub fn try_again(edit so_far: Poem, at: Size, edit rng: Rng) {
   require at < so_far.lines.size and form.author(at) is :operator
+  claim so_far.lines.size == (old so_far).lines.size
+  claim is_second_try(old so_far, so_far, at)
 
   sent_back = english.words(so_far.lines[at].text)
   idea = pick_idea(so_far, at, edit rng)
@@ -97,7 +101,8 @@ pub fn try_again(edit so_far: Poem, at: Size, edit rng: Rng) {
 
 fn pick_sense(so_far: Poem, at: Size, seat: Seat, edit rng: Rng) -> Size {
   spec use = Use { seat, meaning: :listed(result) }
-  claim if at < so_far.lines.size { so_far.is_fair_at(at, use) } else { so_far.is_fair(use) }
+  claim so_far.is_fair(use)
+  claim if at < so_far.lines.size { so_far.is_fair_at(at, use) }
 
   choices = if at < so_far.lines.size {
     so_far.senses_to_replace(at, seat)
@@ -116,6 +121,7 @@ fn pick_image(so_far: Poem, at: Size, edit rng: Rng) -> Image {
   above = so_far.lines[..at]
   var candidates = List<(Int, Image)>()
   for age, images in current_imagery(so_far.words, above) {
+    invariant age == 0 or candidates.size > 0
     invariant every candidate in candidates { is_current(so_far.words, above, candidate.1) }
 
     for image in images {
@@ -131,6 +137,7 @@ fn pick_image(so_far: Poem, at: Size, edit rng: Rng) -> Image {
 // The images of the writer's latest lines among these, newest line first.
 fn current_imagery(words: SixWords, lines: [Line]) -> List<List<Image>> {
   require lines.size <= form.line_count
+  claim result.size > 0 and every images in result { images.size > 0 }
   claim every images in result {
     every image in images { is_current(words, lines, image) }
   }
@@ -199,9 +206,27 @@ fn in_style_of(model: Str, line: Str) -> Text {
 // Whether a line is one that the operator may write after these: it has a fair sense for each of
 // its end words, and its text says those senses around a current image.
 pub spec fn is_answer(words: SixWords, earlier: [Line], line: Line) -> Bool {
+  says_its_senses(words, earlier, line)
+    and every use in line.uses { poem.is_fair_after(words, earlier, use) }
+}
+
+// Whether a poem is an earlier one, but for other words in one line of the operator's. Its senses
+// are fair whether or not the line that was sent back counts, so they're new ones wherever they can
+// be without a repeat.
+pub spec fn is_second_try(before: Poem, after: Poem, at: Size) -> Bool {
+  at < before.lines.size
+    and at % 2 == 1
+    and after.words == before.words
+    and after.lines.get(at) is some(line)
+    and after.lines == before.lines.with_item_at(at, line)
+    and english.words(line.text) != english.words(before.lines[at].text)
+    and says_its_senses(before.words, before.lines[..at], line)
+    and every use in line.uses { before.is_fair_at(at, use) and before.is_fair(use) }
+}
+
+spec fn says_its_senses(words: SixWords, earlier: [Line], line: Line) -> Bool {
   0 < earlier.size < form.line_count
     and line.uses.map(use => use.seat) == form.seats(earlier.size)
-    and every use in line.uses { poem.is_fair_after(words, earlier, use) }
     and any image: Image {
       any pattern: Text {
         is_current(words, earlier, image)

@@ -224,10 +224,16 @@ pub fn Poem.senses_to_replace(self, at: Size, seat: Seat) -> List<Size> {
   claim result.size > 0
   claim every sense in result { @is_fair_at(at, Use { seat, meaning: :listed(sense) }) }
 
+  // Nor is it the sense that was sent back, while the word has one that no line has.
+  claim every sense in result { @is_fair(Use { seat, meaning: :listed(sense) }) }
+
   unused = @unused_senses(seat)
   if not unused.is_empty() { return unused }
   var others = List<Size>()
   for sense in 0..@words[seat].senses.size {
+    invariant every other in others { other < sense }
+    invariant every other in 0..sense { is_used_in(@lines[..at] + @lines[at + 1..], seat, other) }
+
     // Only this line has the sense. He keeps it, or he'd repeat another while it went unused.
     if not @is_heard_elsewhere(at, seat, sense) { return [sense] }
     if not @lines[at].has_sense(seat, sense) { others.push(sense) }
@@ -239,6 +245,9 @@ pub fn Poem.senses_to_replace(self, at: Size, seat: Seat) -> List<Size> {
 }
 
 fn Poem.is_heard_elsewhere(self, at: Size, seat: Seat, sense: Size) -> Bool {
+  require at < @lines.size
+  claim result == is_used_in(@lines[..at] + @lines[at + 1..], seat, sense)
+
   @lines[..at].any(line => line.has_sense(seat, sense))
     or @lines[at + 1..].any(line => line.has_sense(seat, sense))
 }

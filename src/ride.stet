@@ -141,6 +141,12 @@ spec fn meant_request(text: Str) -> Str? {
   if name.lower_ascii() == "/meant" { rest else "" } else { none }
 }
 
+// The same for /again.
+spec fn again_request(text: Str) -> Str? {
+  (name, rest) = text.cut(' ')
+  if name.lower_ascii() == "/again" { rest else "" } else { none }
+}
+
 pub fn Ride.hear(edit self, text: Str) -> Text {
   spec before = old @so_far
   spec at = before.lines.size
@@ -190,10 +196,20 @@ pub fn Ride.hear(edit self, text: Str) -> Text {
     @taught == old @taught
   }
 
+  // /again changes the one line that it names. If it's refused, it changes nothing at all.
+  claim if again_request(text) is some(number) {
+    if which_line(number, at) is :his(sent_back) {
+      operator.is_second_try(before, @so_far, sent_back)
+    } else {
+      identical(self, old self)
+    }
+  }
+
   // Anything else leaves the poem as it was, including a line or a /meant that's refused.
   claim @so_far == before
     or is_next_line(before, text)
     or text.lower_ascii() == "/undo"
+    or again_request(text) is not none
     or (request is some(words) and correction.understand(before, words) returns :change(_, _))
 
   // Only /quit ends the ride, or Enter once the poem is finished.
@@ -233,13 +249,15 @@ proof fn without_slash(text: Str, command: Str) {
 
   (name, rest) = (command.cut(' ').0, command.cut(' ').1)
   claim meant_request(text) == if name.lower_ascii() == "meant" { some(rest else "") } else { none }
+  claim again_request(text) == if name.lower_ascii() == "again" { some(rest else "") } else { none }
   claim (text.lower_ascii() == "/undo") == (name.lower_ascii() == "undo" and rest is none)
   claim (text.lower_ascii() == "/quit") == (name.lower_ascii() == "quit" and rest is none)
 }
 
 fn Ride.obey(edit self, command: Str) -> Text {
-  // A panic would lose the poem.
-  claim never panics
+  // A panic would lose the poem. But like any line of his, the one that /again asks for relies on
+  // the stock's patterns, and on how a line is split into clauses.
+  claim never panics except [operator.try_again, english.clauses]
 
   (name, rest) = command.cut(' ')
   match name.lower_ascii() {
@@ -255,6 +273,15 @@ fn Ride.obey(edit self, command: Str) -> Text {
   }
 }
 
+// No other command needs those exceptions.
+pub fn is_obeyed_safely(take riding: Ride, command: Str) -> ProofOnly<Bool> {
+  require command.cut(' ').0.lower_ascii() != "again"
+  claim never panics
+
+  _ = riding.obey(command)
+  proof_only(true)
+}
+
 fn Ride.get_off(edit self) -> Text {
   @is_over = true
   "Mind the step."
@@ -267,6 +294,10 @@ fn Ride.undo(edit self) -> Text {
 }
 
 fn Ride.send_back(edit self, request: Str) -> Text {
+  claim if which_line(request, (old @so_far).lines.size) is :his(at) {
+    operator.is_second_try(old @so_far, @so_far, at)
+  }
+
   match which_line(request, @so_far.lines.size) {
     :his(at) => {
       operator.try_again(edit @so_far, at, edit @rng)
@@ -283,6 +314,14 @@ type SentBack = his(at: Size) | yours(at: Size) | no_such_line | not_a_number
 // Reads what follows /again, in a poem that has this many lines.
 fn which_line(request: Str, size: Size) -> SentBack {
   require size <= form.line_count
+  spec said = unicode.trim(request)
+
+  // He takes back just an even line of the poem: the one that's named, or else the latest.
+  claim every at in 0..size {
+    (result == :his(at))
+      == (at % 2 == 1
+        and if said.is_empty() { at + 2 >= size } else { said.parse_digits(10) == at + 1 })
+  }
 
   digits = unicode.trim(request)
   if not digits.bytes.all(byte => byte.is_digit()) { return :not_a_number }
@@ -311,6 +350,8 @@ fn Ride.show_senses(self, names: [Text]) -> Text {
 }
 
 fn Ride.correct(edit self, request: Str) -> Text {
+  claim never panics
+
   match correction.understand(@so_far, request) {
     :change(spot, meaning) => {
       @so_far.correct(spot.at, spot.position, meaning)
@@ -387,6 +428,9 @@ fn add_operators_line(edit so_far: Poem, edit rng: Rng) -> Text {
 
 // A line of the operator's, with its number and its senses.
 fn announce(so_far: Poem, at: Size) -> Text {
+  require at < so_far.lines.size
+  claim never panics
+
   var rows: List<Text> = [page.numbered(so_far, at)]
   for use in so_far.lines[at].uses {
     gloss = page.gloss(so_far, use.seat, use.meaning)
