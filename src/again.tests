@@ -7,6 +7,7 @@ import ./ride { Ride }
 import ./ride_file
 import ./stock
 
+const whole_poem: Str = embed "../test/poem.txt"
 const grandad = "My grandad mended it with one new spring"
 const goat = "She tied her goat to a crooked post"
 const apples = "The apples ripen in the fall"
@@ -125,6 +126,13 @@ test "if any other sense would be a repeat, he says the same one in other words"
   }
 
   expect page.souvenir(riding.so_far).count("rode 7 times, in 7 senses") == 6
+}
+
+test "when he keeps the sense, he changes more than the image" {
+  var riding = ride_after(whole_poem.lines()[1..], 5)
+  expect text_of(riding, 32) == "I pledge the slow train my hand, and give my ring."
+  expect riding.hear("/again 32").ends_with("means: a band for the finger.")
+  expect not text_of(riding, 32).contains("pledge")
 }
 
 test "in a finished poem, each word of his envoi line changes its sense if it has one free" {

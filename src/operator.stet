@@ -88,8 +88,13 @@ pub fn try_again(edit so_far: Poem, at: Size, edit rng: Rng) {
   sent_back = english.words(so_far.lines[at].text)
   idea = pick_idea(so_far, at, edit rng)
 
-  // If he has had to keep the senses, his first idea may be the very line that was sent back.
-  for pattern in [idea.pattern] + idea.spares {
+  // If he has had to keep the senses, it takes another pattern to make a real change.
+  var patterns = [idea.pattern] + idea.spares
+  if idea.uses == so_far.lines[at].uses {
+    patterns.sort_by(pattern => -english.words(pattern).count(word => not sent_back.has(word)))
+  }
+
+  for pattern in patterns {
     line = write_out(so_far, at, idea, pattern)
     if english.words(line.text) == sent_back { continue }
     so_far.replace(at, line) catch _ { panic("each of a word's patterns ends on that word") }

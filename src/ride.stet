@@ -296,6 +296,8 @@ fn Ride.undo(edit self) -> Text {
 fn Ride.send_back(edit self, request: Str) -> Text {
   claim if which_line(request, (old @so_far).lines.size) is :his(at) {
     operator.is_second_try(old @so_far, @so_far, at)
+  } else {
+    identical(self, old self)
   }
 
   match which_line(request, @so_far.lines.size) {
