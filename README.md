@@ -27,11 +27,15 @@ same lines.
 | `/meant "a pony's name"` | give a sense that he doesn't know. He says which listed ones he may still use |
 | `/senses`, `/senses spring` | see what a word's senses mean, and where they were used |
 | `/poem`, `/undo`, `/help` | read the poem, take back your last turn, or list the commands |
+| `/again`, `/again 8` | send back his latest line, or line 8, and get a new one in its place |
 | `/save FILE` | keep the ride in a file, which he keeps up to date. `/save` alone says which is in use |
 | `/quit`, Ctrl-D or Ctrl-C | stop early, with the poem and the journeys so far |
 
-Once you've typed `/save ride`, each line, correction and `/undo` is in that file before the next
-prompt, so you can get off at any time, or just close the terminal.
+After `/again` he takes the end word in another sense. But he still never repeats a sense while one
+is unused, so if the poem's other lines have all six others, he says the same one in other words.
+
+Once you've typed `/save ride`, each line, correction, `/again` and `/undo` is in that file before
+the next prompt, so you can get off at any time, or just close the terminal.
 
     tmp/main --resume ride    # go on, as if you had never left
     tmp/main --print ride     # print the poem and the journeys
@@ -55,7 +59,8 @@ A saved ride knows a sense by its position, so a new sense goes last.
 - Each stanza takes the end words of the one before in the sestina's spiral, and the envoi has all
   six.
 - The poem never holds a line that lacks the end words of its place. This is checked as each line is
-  added. That the operator's lines always pass, and how a line is split into words, are only tested.
+  added or replaced. That the operator's lines always pass, and how a line is split into words, are
+  only tested.
 - While the poem has room, a line of yours that has its end words and doesn't start with `/` goes
   in unchanged, the earlier lines stay, and he answers any but the last. Reading that line from the
   terminal, which drops the space at its ends, is only tested.
@@ -72,6 +77,12 @@ A saved ride knows a sense by its position, so a new sense goes last.
 - If your line resembles any in which you corrected that word, he guesses the sense of the one that
   you typed last, even if you took it back. He forgets a correction only when you correct the same
   word of the same line again. What counts as resembling is only tested.
+- `/again` replaces his latest line, or the line of his that you number, and no other line changes.
+  The new line's sense is one that no line had, if the word has one. It's never the sense of another
+  line, above or below, while one would be left unused. Its pattern and image are chosen as above,
+  from just the lines above it. That its words differ from the old line's is checked on every call.
+  That he always has other words, and follows your capitals and punctuation, are only tested.
+- An `/again` that's refused changes nothing in the ride, down to his next random choice.
 - `/undo` takes back your last line and any answer to it. A refused line, a refused `/meant` and any
   other command leave the poem as it was. No line that you enter ends the ride but `/quit`, or a
   blank one once the poem is finished.
@@ -82,9 +93,9 @@ A saved ride knows a sense by its position, so a new sense goes last.
   none if he found the file changed. With no file in use, he can only make a file under a free name.
   That he notices a change to the file in use, and what a save leaves on the disk, are only tested.
 - `--print` changes no file and doesn't ask for input, and opening a ride changes no file.
-- No command or save can crash the ride, and nor can laying out the prompt or the final poem and
-  journeys. That guessing at a line and answering it can't crash is only tested, so the proofs above
-  are about the turns that finish.
+- No save, and no command but `/again`, can crash the ride, and nor can laying out the prompt or the
+  final poem and journeys. That guessing at a line, answering it and writing a new line for `/again`
+  can't crash is only tested, so the proofs above are about the turns that finish.
 
 ## What's only tested
 Besides what's named above: the guesses from cues, which sense he takes once all are used, the order
@@ -92,10 +103,11 @@ of the envoi's words, the picking of the six words, that each way of leaving giv
 all that's printed, including the prompts and the journeys. Only a reader can tell whether a pattern
 says the sense that it's filed under. The tests check that his own cues would take it that way.
 
-Random rides with corrections, typing mistakes and undos are compared with a separate model of the
-rules, in src/model.tests. It checks each prompt, each reply to a correction, each guess that
-follows one, and the sense and image of each of his lines. The spelling of names and hyphenated
-words is tested on random lines, and test/interrupt.py presses Ctrl-C on a real terminal.
+Random rides with corrections, typing mistakes, undos and lines sent back are compared with a
+separate model of the rules, in src/model.tests. It checks each prompt, each reply to a correction,
+each guess that follows one, and the sense and image of each of his lines. The spelling of names and
+hyphenated words is tested on random lines, and test/interrupt.py presses Ctrl-C on a real terminal.
+One seed's lines and one saved file, both from before `/again`, are pinned by tests.
 
 In those rides, a twin is saved and resumed before every line, and has to give the same answers.
 src/saving.tests runs the whole program on a simulated disk, with kills, power cuts and disk errors
