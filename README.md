@@ -66,36 +66,41 @@ A saved ride knows a sense by its position, so a new sense goes last.
   terminal, which drops the space at its ends, is only tested.
 - The operator never chooses a sense that a line has used while that word has an unused one. A line
   of yours counts in the sense that he guessed, until you correct it.
-- His line is made from a pattern of the sense that he chose, and in the envoi from the keepsakes of
-  both senses. Fitting the pattern to the image, and announcing that same sense, are only tested.
-- His image is one that he found in your last three lines that had any, or scenery if none had. The
-  noun of an image that he finds is never one of the six words. Finding and wording images, and
-  knowing a word by its endings, are only tested.
-- A correction replaces that one guess in a line of yours and nothing else, and he can't then choose
-  the sense that you meant while he has an unused one. Working out which line and sense `/meant`
-  names is only tested.
+- His line is made from a pattern that was written for the sense that he chose, or in the envoi
+  from a phrase for each of the two. Fitting in the image, and announcing that same sense, are only
+  tested.
+- His image is one that he found in your last three lines that had any, or else something around
+  the carousel. The noun of an image that he finds is never one of the six words. Finding and wording
+  images, and knowing a word by its endings, are only tested.
+- A correction changes that one guess in a line of yours, and nothing else in the poem. If you name
+  a listed sense, that sense then counts as used. A sense in your own words uses up none of his, even
+  if it means the same as one. Working out which line and sense `/meant` names is only tested.
 - If your line resembles any in which you corrected that word, he guesses the sense of the one that
   you typed last, even if you took it back. He forgets a correction only when you correct the same
   word of the same line again. What counts as resembling is only tested.
 - `/again` replaces his latest line, or the line of his that you number, and no other line changes.
-  The new line's sense is one that no line had, if the word has one. It's never the sense of another
-  line, above or below, while one would be left unused. Its pattern and image are chosen as above,
-  from just the lines above it. That its words differ from the old line's is checked on every call.
-  That he always has other words, and follows your capitals and punctuation, are only tested.
+  He builds the new line like any other, with an image from above it. That its words differ from
+  the old line's is checked on every call. That he always has other words, and follows your capitals
+  and punctuation, are only tested.
+- After `/again` he takes an unused sense, if the word has one. If it has none, and only the line
+  that you sent back had its sense, he keeps that sense.
 - An `/again` that's refused changes nothing in the ride, down to his next random choice.
-- `/undo` takes back your last line and any answer to it. A refused line, a refused `/meant` and any
-  other command leave the poem as it was. No line that you enter ends the ride but `/quit`, or a
-  blank one once the poem is finished.
+- `/undo` takes back your last line and any answer to it. No command but `/undo`, `/meant` and
+  `/again` changes the poem, and nor does a line or a `/meant` that's refused.
+- No line that you enter ends the ride but `/quit`, or a blank one once the poem is finished.
 - Any ride can be restored from its words and its saved progress, and is then the very same ride,
   down to your corrections and his next random choice. No restored poem breaks the rotation.
   Writing those parts as bytes, reading them back and finding the words in the stock are only tested.
 - A save that works puts that name in use. One that fails leaves the name in use as it was, or leaves
-  none if he found the file changed. With no file in use, he can only make a file under a free name.
-  That he notices a change to the file in use, and what a save leaves on the disk, are only tested.
+  none if he found the file changed. That he saves after every change, and what a save leaves on the
+  disk, are only tested.
+- While no file is in use, a save can't write over any file. Once one is in use, it's only tested
+  that he refuses a name that's taken, and leaves alone a file that something else has changed.
 - `--print` changes no file and doesn't ask for input, and opening a ride changes no file.
 - No save, and no command but `/again`, can crash the ride, and nor can laying out the prompt or the
-  final poem and journeys. That guessing at a line, answering it and writing a new line for `/again`
-  can't crash is only tested, so the proofs above are about the turns that finish.
+  final poem and journeys. It's only tested that he can't crash while he opens a saved file, reads
+  your line, guesses at it or writes one of his own. The rules above hold for each turn that doesn't
+  crash.
 
 ## What's only tested
 Besides what's named above: the guesses from cues, which sense he takes once all are used, the order
