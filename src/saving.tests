@@ -394,6 +394,63 @@ test "while its folder is away the ride goes on, and its file isn't up to date" 
   })
 }
 
+// A ride of six lines, whose file d/ride has two, and whose folder is now called away.
+fn fall_behind() -> HostProcess {
+  make_folder("d")
+  app = start_ride(["/save d/ride", grandad])
+  rename("d", "away")
+  for line in [goat, apples] { expect is_refusal(enter(app, line)) }
+
+  app
+}
+
+fn last_line(shown: Str) -> Text { shown.lines().last() else panic("nothing was printed") }
+
+test "a file that's behind is saved as the writer leaves" with scenarios {
+  scenarios.run(main.main, autostart: false, () => {
+    app = fall_behind()
+    rename("away", "d")
+    shown = leave(app, each(Exit.all))
+    expect saved_lines("d/ride").size == 6
+    expect shown == sit("--print d/ride", []) + "To go on, start me with --resume d/ride\n"
+  })
+}
+
+test "if that last save fails, his last line says so, even for a finished poem" with scenarios {
+  scenarios.run(main.main, autostart: false, () => {
+    app = fall_behind()
+    if each(false, true) {
+      for line in whole_poem.lines()[4..] { _ = enter(app, line) }
+    }
+
+    shown = leave(app, each(Exit.all))
+    expect from_title(shown).contains(apples) and shown.contains("THE JOURNEYS")
+    expect is_refusal(last_line(shown)) and saved_lines("away/ride").size == 2
+  })
+}
+
+test "that last save leaves alone what something else has written" with scenarios {
+  scenarios.run(main.main, autostart: false, () => {
+    app = fall_behind()
+    rename("away", "d")
+    write_file("d/ride", "shopping")
+    expect is_refusal(last_line(leave(app, each(Exit.all))))
+    expect read_file("d/ride") == "shopping"
+  })
+}
+
+test "/save alone says that the file is behind, until it has caught up" with scenarios {
+  scenarios.run(main.main, autostart: false, () => {
+    app = fall_behind()
+    behind = "The file in use is d/ride, but it isn't up to date.\n"
+    expect enter(app, "/save").starts_with(behind)
+    rename("away", "d")
+    expect enter(app, "/save").starts_with(behind)
+    _ = enter(app, each("/undo", "/save d/ride"))
+    expect enter(app, "/save").starts_with("The file in use is d/ride.\n")
+  })
+}
+
 // The turns that a sitting has finished, as far as it has said: it went on to the next prompt, and
 // hadn't said "Not saved".
 fn promised_turns(shown: Str) -> Int {
