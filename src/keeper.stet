@@ -68,6 +68,14 @@ pub fn Keeper.catch_up(edit self, riding: Ride) -> Text? {
 pub fn Keeper.farewell(edit self, riding: Ride) -> Text? {
   claim never panics
 
+  // He has found the whole ride in the file, or has put it there, or says that he couldn't.
+  claim if old @file is some(file) {
+    whole = ride_file.encode(riding)
+    is_holding(file.name, whole) returned true
+      or Keeper.write(_, file.name, whole) returned _
+      or (result is some(line) and line.starts_with("Not saved: "))
+  }
+
   FileInUse { name, saved, unsaved } = try copy @file
   if unsaved is not none { return none }  // He has said "Not saved" already.
 

@@ -1,5 +1,6 @@
 // Saving, resuming and printing, with the real main on a simulated machine.
 import io
+import random
 import sim
 import tasks
 import server/scenarios {
@@ -7,6 +8,7 @@ import server/scenarios {
   run_command, set_disk_fault, start_command, write_file,
 }
 import ./main
+import ./ride { Ride }
 import ./ride_file
 import ./stock
 
@@ -451,6 +453,51 @@ test "/save alone says that the file is behind, until it has caught up" with sce
   })
 }
 
+type Event = write | undo | correct | again | save | move_folder | remove | overwrite
+type Events = List<Event> where it.size <= 10
+
+test "whatever came before, leaving puts the whole ride in the file or ends on \"Not saved\"" (
+  events: Events,
+  is_near_end: Bool,
+  exit: Exit,
+) with scenarios {
+  scenarios.run(main.main, autostart: false, () => {
+    lines = whole_poem.lines()[1..].map(line => copy line)
+    var twin = Ride(stock.words[..6], random.new(1)), folder = "d"
+    for line in lines[..if is_near_end { 19 } else { 0 }] { _ = twin.hear(line) }
+
+    make_folder("d")
+    write_file("d/ride", ride_file.encode(twin))
+    app = resume("d/ride")
+    for event in events {
+      var typed: Text = "/poem"
+      match event {
+        :write => typed = lines.get(twin.so_far.lines.size.ceil_div(2)) else "oops"
+        :undo => typed = "/undo"
+        :correct => typed = "/meant 1 coil"
+        :again => typed = "/again"
+        :save => typed = "/save d/ride"
+        :move_folder => {
+          other = if folder == "d" { "away" } else { "d" }
+          rename(folder, other)
+          folder = other
+        }
+        :remove => remove_file("{folder}/ride")
+        :overwrite => write_file("{folder}/ride", "shopping")
+      }
+
+      _ = twin.hear(typed) + enter(app, typed)
+    }
+
+    if enter(app, "/save").starts_with("No file is in use.") { return }
+    found = read_file_bytes("{folder}/ride")
+    can_save = folder == "d" and found != concat(["shopping"])
+    expect is_refusal(last_line(leave(app, exit))) == not can_save
+    expect read_file_bytes("{folder}/ride")
+      == if can_save { some(ride_file.encode(twin)) } else { found }
+  })
+}
+
 // The turns that a sitting has finished, as far as it has said: it went on to the next prompt, and
 // hadn't said "Not saved".
 fn promised_turns(shown: Str) -> Int {
@@ -475,7 +522,10 @@ test "whatever fails, the file opens and has all that he didn't say was lost" wi
 
     // The input may fail too, so he may have heard fewer lines than were typed.
     if result.stdout.ends_with(go_on) { expect lines.size == 2 * result.stdout.count("take your") }
-    if result.exit_code == 0 { expect from_title(result.stdout).contains(apples) }
+    if result.exit_code == 0 {
+      expect from_title(result.stdout).contains(apples)
+      expect lines.size == 6 or is_refusal(last_line(result.stdout))
+    }
   })
 }
 
