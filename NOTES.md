@@ -27,6 +27,8 @@
     Every other line, guess and correction stays as it was.
 14. An `/again` that's refused changes nothing, not even his later answers. A ride in which I send
     nothing back has the same lines for its seed as before there was an `/again`.
+15. If I leave by `/quit`, Ctrl-D or Ctrl-C with a file in use, either it has the whole ride, or his
+    last line starts `Not saved:`.
 
 ## Other rules
 - The writer has the odd lines, and so the first and the last.
@@ -79,11 +81,13 @@
   and finds it changed. One that works leaves the earlier file as it stands.
 - If something else has changed the file in use, or put a folder in its place, he leaves it alone
   and no file is then in use. If it was only removed, he writes it again.
-- He looks at the file in use once more as I leave. He writes a removed one again. For a changed
-  one, the last line is `Not saved:` in place of "To go on".
+- He looks at the file in use once more as I leave, and saves it if it was removed or is behind. If
+  that fails, or something else has changed it, the last line is `Not saved:` and the reason, even
+  for a finished poem.
 - After any other failure to save, the last good save stays whole. He tries again at my next line,
-  correction, `/again` or `/undo` that changes the ride, or when `/save` names that file, but not as
-  I leave.
+  correction, `/again` or `/undo` that changes the ride, when `/save` names that file, or as I leave.
+- The file is behind from a change that couldn't be saved until a save works. `/save` alone then
+  says that it isn't up to date, and doesn't try to save it.
 - If another terminal is saving the same file, he waits 5 seconds for it, and then that save fails.
 - While no file is in use, the heading of each stanza after the first, and of the envoi, is followed
   by a reminder to save.

@@ -47,7 +47,8 @@ pub fn Keeper.save(edit self, name: Str, riding: Ride) -> Text {
 
   if name.is_empty() {
     file = @file else return "No file is in use. {ride.reminder}"
-    return "The file in use is {shown(file.name)}."
+    warning = if file.unsaved is none { "" } else { ", but it isn't up to date" }
+    return "The file in use is {shown(file.name)}{warning}."
   }
 
   @try_to_save(name, ride_file.encode(riding)) else "Saved in {name}. I'll keep it up to date."
@@ -76,15 +77,12 @@ pub fn Keeper.farewell(edit self, riding: Ride) -> Text? {
       or (result is some(line) and line.starts_with("Not saved: "))
   }
 
-  FileInUse { name, saved, unsaved } = try copy @file
-  if unsaved is not none { return none }  // He has said "Not saved" already.
+  FileInUse { name, unsaved, .. } = try copy @file
+  contents = ride_file.encode(riding)
 
   // The file may have been removed or changed since the last save.
-  if not tasks.uncanceled(forever, () => is_holding(name, saved))
-      and @try_to_save(name, saved) is some(warning) {
-    return warning
-  }
-
+  is_saved = unsaved is none and tasks.uncanceled(forever, () => is_holding(name, contents))
+  if not is_saved and @try_to_save(name, contents) is some(warning) { return warning }
   if riding.so_far.is_finished() { none } else { "To go on, start me with --resume {shown(name)}" }
 }
 

@@ -161,7 +161,8 @@ test "a save that failed at its last step is still his own, but isn't up to date
       expect not is_refusal(enter(app, apples)) and saved_lines("ride").size == 6
     } else {
       // A power cut could still undo it.
-      expect not leave(app, :quit).contains("To go on")
+      expect enter(app, "/save").starts_with("The file in use is ride, but it isn't up to date.")
+      expect leave(app, :quit).ends_with(go_on) and saved_lines("ride").size == 4
     }
   })
 }
@@ -386,7 +387,10 @@ test "while its folder is away the ride goes on, and its file isn't up to date" 
     expect reply.contains("\n   4  ") and is_refusal(reply)
     if each(true, false) {
       shown = leave(app, each(Exit.all))
-      expect shown.contains(goat) and shown.ends_with("BANK never got its turn.\n")
+      expect shown.contains(goat)
+        and shown.ends_with(
+          "BANK never got its turn.\nNot saved: poems/ride: no such file or folder.\n"
+        )
       expect saved_lines("away/ride").size == 2
     } else {
       rename("away", "poems")

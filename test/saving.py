@@ -46,7 +46,7 @@ run([], [SIX, LINES[0], "/save ride"])
 before = printed("ride")
 shown = run(["--resume", "ride"], LINES[1:2], preexec_fn=lambda: resource.setrlimit(resource.RLIMIT_FSIZE, (64, 64))).stdout
 assert "\nNot saved: " in shown and "THE JOURNEYS" in shown and "To go on" not in shown, shown
-assert printed("ride") == before
+assert shown.splitlines()[-1].startswith("Not saved: ") and printed("ride") == before
 
 # Neither a pipe nor a device keeps him waiting, and a link to nothing is a name that's taken.
 os.mkfifo("pipe")
