@@ -502,6 +502,19 @@ test "whatever came before, leaving puts the whole ride in the file or ends on \
   })
 }
 
+test "a ride whose name has a space is kept up to date, and quoted as he says how to go on"
+    with scenarios {
+  scenarios.run(main.main, autostart: false, () => {
+    app = start_ride(["/save my poem", grandad, "/meant coil", "/meant water"])
+    expect sit("--print 'my poem'", []).contains("water rising from the ground (as you told me)")
+    expect last_line(leave(app, :quit)) == "To go on, start me with --resume 'my poem'"
+
+    (first, second) = (resume("'my poem'"), resume("'my poem'"))
+    expect not is_refusal(enter(first, "/meant coil")) and is_refusal(enter(second, "/meant leap"))
+    expect sit("--print 'my poem'", []).contains("a coil of metal (as you told me)")
+  })
+}
+
 // The turns that a sitting has finished, as far as it has said: it went on to the next prompt, and
 // hadn't said "Not saved".
 fn promised_turns(shown: Str) -> Int {
