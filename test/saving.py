@@ -1,6 +1,6 @@
 #!/usr/bin/env python3
 # Saves and resumes rides on a real disk, with the built program, $PROGRAM.
-import os, resource, signal, subprocess, time
+import os, resource, signal, string, subprocess, time
 
 PROGRAM = os.environ["PROGRAM"]
 SIX, *LINES = open(os.path.join(os.path.dirname(__file__), "poem.txt")).read().splitlines()
@@ -60,6 +60,18 @@ app = start(["--resume", "ride"], [])
 wait_for(app, "Line 3 is yours")
 os.replace("pipe", "ride")
 assert app.communicate(timeout=10)[0].splitlines()[-1].startswith("Not saved: ")
+
+# Whatever is in its name, his parting command opens the file when it's pasted into a shell. Only
+# letters, digits and ._/- go without quotes.
+os.mkdir("a")
+marks = string.punctuation + " \u00a0’é7🎠"
+names = [f"a{mark}b" for mark in marks] + [f"{mark}c{mark}" for mark in marks if mark not in "/ \u00a0"]
+for name in ["Anna's $5 poem", "~", *names]:
+    last = run([], [SIX, LINES[0], f"/save {name}", "/quit"]).stdout.splitlines()[-1]
+    options = last.removeprefix("To go on, start me with ")
+    result = subprocess.run(f'"$PROGRAM" {options}', shell=True, input="/save\n", capture_output=True, text=True)
+    assert f"\nThe file in use is {name}.\n" in result.stdout, last
+    assert (options == f"--resume {name}") == all(c.isalnum() or c in "._/-" for c in name), last
 
 # A line of 200,000 words, and 300 corrected lines that were taken back.
 long_line = " ".join(f"a{n}" for n in range(200_000)) + " spring"
