@@ -92,7 +92,9 @@
 - While no file is in use, the heading of each stanza after the first, and of the envoi, is followed
   by a reminder to save.
 - If I leave an unfinished ride whose file is up to date, the last line says how to resume it, even
-  if the page is blank. It gives the name as I typed it, with no quotes for the shell.
+  if the page is blank. It puts the name in single quotes for the shell, unless it has only letters
+  and digits, of any script, and `._/-`. He never prints a control character, so a name that came
+  from the command line with one can't be pasted back.
 - `--resume` and `--print` refuse a file that's missing, unreadable, cut short, damaged or not a
   saved ride, or whose poem breaks the rotation. They name it and the reason on standard error, and
   print nothing else.

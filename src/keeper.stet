@@ -83,7 +83,8 @@ pub fn Keeper.farewell(edit self, riding: Ride) -> Text? {
   // The file may have been removed or changed since the last save.
   is_saved = unsaved is none and tasks.uncanceled(forever, () => is_holding(name, contents))
   if not is_saved and @try_to_save(name, contents) is some(warning) { return warning }
-  if riding.so_far.is_finished() { none } else { "To go on, start me with --resume {shown(name)}" }
+  if riding.so_far.is_finished() { return none }
+  "To go on, start me with --resume {for_shell(shown(name))}"
 }
 
 // Returns what to say if it fails. Ctrl-C doesn't cut a save short.
@@ -172,3 +173,10 @@ fn path_of(name: Str) -> Path { system.any_path(name) }
 
 // A name from the command line may have control characters in it.
 fn shown(name: Str) -> Text { printf.replace_control_chars(name) }
+
+// shlex.quote would quote "café", and not "a+b".
+fn for_shell(name: Str) -> Text {
+  is_plain = name.char_list()
+    .all(c => unicode.is_letter(c) or unicode.is_digit(c) or c is '.' | '_' | '/' | '-')
+  if is_plain { name } else { "'" + name.replace("'", `'\''`) + "'" }
+}
