@@ -276,6 +276,45 @@ test "the line that was typed last decides, whichever was corrected or taken bac
   expect takes_spring_as(riding.hear(with_typo), "to set off a trap or a surprise")
 }
 
+test "a correction reaches a line of small words that nearly repeats it" {
+  var words = stock.words[..6].map(word => copy word)
+  words.swap(0, 4)
+  var riding = Ride(words, random.new(1))
+  _ = riding.hear_all(["I will not let you fall", "/meant love"])
+  love = page.gloss(riding.so_far, 0, riding.so_far.lines[0].uses[0].meaning)
+  for line in [
+    "And I will not let you fall",
+    "I will never let you fall",
+    "Darling, I will not let you fall",
+  ] {
+    expect riding.hear_all(["/undo", line])
+      .starts_with("      I take your \"fall\" to mean: {love}.\n")
+  }
+
+  _ = riding.hear_all(["/undo", "I will see you in the fall"])
+  expect riding.so_far.lines[0].uses[0].meaning is :listed(sense)
+    and words[0].senses[sense].name == "autumn"
+}
+
+test "one shared word doesn't carry a correction to another line" {
+  var riding = new_ride(1)
+  _ = riding.hear_all(["The old clock in the garden shed had lost its spring", "/meant coil"])
+  (line, gloss) = each(
+    ("And now in the garden it is spring", "the season after winter"),
+    ("The old clock had lost its spring", "a coil of metal"),
+  )
+
+  expect takes_spring_as(riding.hear_all(["/undo", line]), gloss)
+}
+
+test "a line of small words has to share more than two thirds of them" {
+  var riding = new_ride(1), untaught = new_ride(1)
+  _ = riding.hear_all(["It was his spring", "/meant coil"])
+  expect takes_spring_as(riding.hear_all(["/undo", "And it was his spring"]), "a coil of metal")
+  line = "It was in spring"
+  expect riding.hear_all(["/undo", line]).lines()[0] == untaught.hear(line).lines()[0]
+}
+
 test "a line that was taken back leaves no sense used, no image and no trace" (seed: Int) {
   var riding = new_ride(seed)
   reply = riding.hear_all([with_typo, "/meant coil", "/undo", "The lambs are born in early spring"])
