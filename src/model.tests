@@ -2,7 +2,9 @@
 import random
 import ./dictionary { Sense, Word }
 import ./guess
+import ./memory { Lesson, Memory }
 import ./page
+import ./poem { SixWords }
 import ./ride { Ride }
 import ./ride_file
 import ./stock
@@ -139,11 +141,23 @@ fn plain_words(line: Str) -> List<Text> {
   line.lower_ascii().words().map(word => copy word.trim_chars(ascii_set(",.;:?!")))
 }
 
+// Whether over two thirds of a line's different words are in another, or it has none to look for.
+fn is_nearly_within(line: Str, other: Str, end_word: Str) -> Bool {
+  var different = plain_words(line).filter(word => word != end_word).sorted()
+  different.dedup()
+  missing = different.count(word => not plain_words(other).has(word))
+  missing == 0 or different.size - missing > 2 * missing
+}
+
 fn mostly_repeats(line: Str, earlier: Str, end_word: Str) -> Bool {
   ignored = plain_words("{end_word} a and cannot i in my the your")
   telling = plain_words(line).filter(word => not ignored.has(word))
+  if telling.all(word => word == telling[0]) {
+    return is_nearly_within(line, earlier, end_word) and is_nearly_within(earlier, line, end_word)
+  }
+
   repeated = telling.count(word => plain_words(earlier).has(word))
-  line == earlier or repeated > telling.size - repeated
+  repeated > telling.size - repeated
 }
 
 // The gloss that he should guess. The cues aren't modeled, since guess.tests has their examples.
@@ -337,5 +351,22 @@ test "a ride that's taken back and rewritten over and over agrees with the model
 
     model.again(rng.below(12))
     for _ in 0..=rng.below(5) { model.undo() }
+  }
+}
+
+// With so few words to draw from, lines repeat them, and often share exactly a half or two thirds.
+test "a correction reaches just the lines that the model says it does" (seed: Int) {
+  var rng = random.new(seed)
+  six: SixWords = stock.words[..6]
+  pool = "a and I in my The the clock Clock, garden shed spring".words().list()
+  for _ in 0..30 {
+    lines = List.filled_by(2, _ => {
+      List.filled_by(rng.below(8), _ => pool[rng.below(pool.size)]).join(" ") + " spring"
+    })
+
+    var taught = Memory()
+    taught.learn(Lesson { turn: 1, text: lines[0], seat: 0, meaning: :own("a pony") })
+    expect (guess.in_line(six, taught, 0, lines[1]).meaning is :own(_))
+      == mostly_repeats(lines[1], lines[0], "spring")
   }
 }
