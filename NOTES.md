@@ -55,9 +55,12 @@
   never brings the old line back.
 - His new line takes its imagery from my lines above it, and its style from the one just above. If
   those have no image, he uses what's around the carousel, even if a later line has one.
-- A line that mostly repeats a corrected one is guessed to have the corrected sense. If it repeats
-  several, the one that was typed last decides, whether or not it's still in the poem, and
-  whichever was corrected last.
+- A new line with at least two different telling words, which are any but small ones such as "the"
+  and "will", is much like a corrected line that has over half of them, counting repeats. Any other
+  is much like it if their words are the same, or over two thirds of each line's words are in the
+  other. There each different word counts once, small ones too. The word being guessed never counts.
+- If a line is much like several corrected ones, the one that was typed last decides, whether or not
+  it's still in the poem, and whichever was corrected last.
 - A line that was taken back only guides his guesses. It gives him no image, and isn't in the poem
   or the journeys.
 - The current imagery is that of the writer's last three lines that had any. Until there's some, the

@@ -46,7 +46,11 @@ goes on. Terminals take turns at saving, but he can't notice a change that some 
 in the very instant of his save. The file isn't for editing by hand, and a changed one is refused.
 
 He goes by cue words, so if you range over a word's senses, expect to correct about two guesses in
-five. His lines are hand-written patterns, fitted around your images. He keeps your hyphens and the
+five. Once you've corrected a line, he takes a line much like it your way. He judges that only by
+the words that they share, so he can misjudge a line: "I will not let it fall" follows a correction
+of "I will not let you fall", and "Never let me fall" doesn't.
+
+His lines are hand-written patterns, fitted around your images. He keeps your hyphens and the
 capitals of your names, but he may still pick an odd image, such as "the fastest". He knows a name
 only by a capital in the middle of a sentence, so at the start of one, Daisy becomes "the daisy" and
 New York just "York". Quoted speech doesn't start a sentence, so from `She said, "The river is high"`

@@ -34,11 +34,22 @@ spec fn applies(words: SixWords, lesson: Lesson, seat: Seat, text: Str) -> Bool 
 
 // Whether most of what a line says, apart from its end word, was also in an earlier one.
 fn resembles(text: Str, earlier_text: Str, end_word: Str) -> Bool {
-  said = english.words(text)
-  earlier = english.words(earlier_text)
-  heard = Set.of(earlier)
-  telling = said.filter(word => word != end_word and not english.is_small(word))
-  said == earlier or telling.count(word => heard.has(word)) * 2 > telling.size
+  said = words_besides(text, end_word)
+  heard = Set.of(words_besides(earlier_text, end_word))
+  telling = said.filter(word => not english.is_small(word))
+  if telling.any(word => word != telling[0]) {
+    return telling.count(word => heard.has(word)) * 2 > telling.size
+  }
+
+  // One telling word is too little to go by, so the small ones count too, in both lines.
+  different = Set.of(said)
+  different == heard or different.intersection(heard).size * 3 > max(different.size, heard.size) * 2
+}
+
+fn words_besides(text: Str, end_word: Str) -> List<Text> {
+  var words = english.words(text)
+  words.retain(word => word != end_word)
+  words
 }
 
 // A tie goes to the sense that's listed first, which is the commonest.
