@@ -355,3 +355,35 @@ test "he spells a name as the writer did, and keeps a hyphen" (seed: Int) {
     expect not answer.lower_ascii().contains("the {image.lower_ascii()}")
   }
 }
+
+// His line 2, after this line 1.
+fn answer_to(line: Str, seed: Int) -> Text {
+  var riding = new_ride(seed)
+  _ = riding.hear(line)
+  riding.so_far.lines[1].text
+}
+
+// The image is in brackets, which aren't typed.
+fn expect_borrowed(line: Str, seed: Int) {
+  image = (line.cut('[').1 else panic("no brackets")).cut(']').0
+  answer = answer_to(line.replace("[", "").replace("]", ""), seed)
+  expect answer.contains(image) or answer.starts_with(english.capitalize(image))
+}
+
+test "he borrows all of a name, or of a hyphenated word" (seed: Int) {
+  for line in [
+    "We sailed into [New York's harbor] in the spring",
+    "I borrowed [Anne-Marie's boat] last spring",
+    "We were married at [St. Mary's church] that spring",
+    "I borrowed [Uncle Bob's boat] last spring",
+    "We met [Aunt May] in the spring",
+    "We met [Will Smith] in the spring",
+    "I visit [my mother-in-law] every spring",
+  ] {
+    expect_borrowed(line, seed)
+  }
+
+  answer = answer_to("I picked the forget-me-nots in the spring", seed).lower_ascii()
+  expect answer.contains("the forget-me-nots")
+    or not (answer.contains("the forget") or answer.contains("nots"))
+}
