@@ -49,7 +49,10 @@ data Piece { gap: Text, word: Text }
 const vocabulary = """
   the The THE a A an its my My her with With to in and I old Old cold half Half T t shirt Shirt moon
   daisy Daisy DAISY robin Robin rose Rose Danube tuba Tuba iPhone Élise Anna's mother Mother crows
+  Will May May's Uncle Bob's eBay's mother's law of spring Spring
   """
+
+const hyphens: List<Text> = ["-", "\u{2010}", "\u{2011}"]
 
 // The ticket's rule, for a line that's known piece by piece.
 fn is_named(line: [Piece], at: Int) -> Bool {
@@ -60,8 +63,17 @@ fn is_named(line: [Piece], at: Int) -> Bool {
     and line.any(piece => unicode.is_lower(piece.word.char_list()[0]))
 }
 
+// Whether an image that began at this word, or ended just before it, would take part of a
+// hyphenated word or of names that stand together.
+fn is_bad_cut(line: [Piece], at: Int) -> Bool {
+  0 < at < line.size
+    and (hyphens.has(line[at].gap)
+      or [at - 1, at].all(each => is_named(line, each) and line[each].word != "I"))
+}
+
 // Whether a phrase is a fair way to borrow these words of the line.
 fn is_fair_copy(phrase: Str, line: [Piece], first: Int, last: Int) -> Bool {
+  if is_bad_cut(line, first) or is_bad_cut(line, last + 1) { return false }
   var rest = phrase, has_name = false
   for at in reverse first..=last {
     piece = line[at]
@@ -71,27 +83,29 @@ fn is_fair_copy(phrase: Str, line: [Piece], first: Int, last: Int) -> Bool {
     if is_named(line, at) and borrowed != piece.word { return false }
     rest = rest[..rest.size - borrowed.size]
     if at > first {
-      rest = rest.strip_suffix(if piece.gap == "-" { "-" } else { " " }) else return false
+      rest =
+        rest.strip_suffix(if hyphens.has(piece.gap) { piece.gap } else { " " }) else return false
     }
   }
 
   rest == "" or (rest == "the " and not has_name)
 }
 
-test "any image keeps its names' capitals and its hyphens, and no name gains a \"the\"" (
+test "any image is whole, and keeps its capitals and hyphens, and no name gains a \"the\"" (
   seed: Int,
 ) {
   var rng = random.new(seed)
   words = vocabulary.words().list()
-  gaps = [" ", " ", " ", " ", " ", "-", "-", " - ", "--", ", ", ". ", "!” "]
-  for _ in 0..20 {
+  gaps = hyphens + [" ", " ", " ", " ", " ", " ", " ", " - ", "--", ", ", ". ", "!” "]
+  for _ in 0..100 {
     line = List.filled_by(1 + rng.below(7), _ => Piece {
       gap: gaps[rng.below(gaps.size)],
       word: words[rng.below(words.size)],
     })
 
     text = line.map(piece => piece.gap + piece.word).join("")
-    for image in in_line(text, []) {
+    for image in in_line(text, ["spring"]) {
+      expect not english.words(image.phrase).has("spring")
       var is_fair = false
       for last, piece in line {
         if unicode.lower(piece.word) != image.noun { continue }
