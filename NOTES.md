@@ -29,6 +29,7 @@
     nothing back has the same lines for its seed as before there was an `/again`.
 15. If I leave by `/quit`, Ctrl-D or Ctrl-C with a file in use, either it has the whole ride, or his
     last line starts `Not saved:`.
+16. He never borrows part of a hyphenated word, or of names that stand together.
 
 ## Other rules
 - The writer has the odd lines, and so the first and the last.
@@ -69,8 +70,13 @@
   of that line starts in lower case. A sentence starts with each line, and after `.`, `!` or `?`,
   though not after Mr., Mrs., Ms., Dr. or St. Quoted speech doesn't start one.
 - He keeps a name's capitals, and gives it no "the" that the writer didn't, so "a Ford" stays
-  "a Ford". Names that stand together are borrowed together, as in "London Bridge".
-- Where he borrows two words that the writer joined by a hyphen, he keeps the hyphen.
+  "a Ford". Names stand together if nothing but space, hyphens, apostrophes or a title's period
+  comes between them, as in "London Bridge" and "St. Mary's".
+- A word is hyphenated if its parts are joined by one hyphen, with no space. Unicode's hyphen and
+  non-breaking hyphen count too. He keeps it as it was typed.
+- He passes over a hyphenated word, or names that stand together, if one of the six words is among
+  them, or a small word is at either end, as in "father-to-be" or "Doctor Who". Will, May and an
+  opening "The" or "My" don't count as small. He leaves out "well-worn" from "the well-worn path".
 - He follows the writer in leaving off capitals and periods, but has a capital after a finished
   sentence.
 - A line with control characters, or that isn't UTF-8, is asked for again. A tab becomes a space,

@@ -93,11 +93,11 @@ pub fn clauses(line: Str) -> List<List<Token>> {
     (gap, some(after)) = rest.cut_text(text) else panic("the line has its words in order")
     rest = after
     follows_title = at > 0 and titles.has(written[at - 1]) and gap.trim_end() == "."
-    marks = if follows_title { List<Char>() } else { gap.char_list() }
+    marks = if follows_title or is_hyphen(gap) { List<Char>() } else { gap.char_list() }
     if at == 0 or not marks.all(c => is_in_clause(c)) { found.push([]) }
     opens_sentence = at == 0 or marks.any(c => c is '.' | '!' | '?')
     found[found.size - 1].push(Token {
-      joint: if follows_title { ". " } else if gap.trim_chars("'") == "-" { "-" } else { " " },
+      joint: if follows_title { ". " } else if is_hyphen(gap) { gap } else { " " },
       text,
       is_name: has_lower and not opens_sentence and unicode.lower(text) != text,
     })
@@ -105,6 +105,10 @@ pub fn clauses(line: Str) -> List<List<Token>> {
 
   found
 }
+
+// Whether what comes between two words makes one word of them, as in "half-moon" or
+// "rock-'n'-roll".
+pub fn is_hyphen(gap: Str) -> Bool { gap.trim_chars("'") is "-" | "\u{2010}" | "\u{2011}" }
 
 // Whether a line's last mark, inside any quotes or brackets, is one that ends a sentence.
 pub fn ends_sentence(line: Str) -> Bool {

@@ -1,7 +1,7 @@
 // Finds the images in a line, worded so that the operator can set them in a line of his own.
 import unicode
 import ./english { Token, word_set }
-import ./nouns { Kind }
+import ./nouns { Kind, Noun }
 
 // For "a rusty gate", the noun is "gate" and the phrase is "the rusty gate".
 pub data Image { noun: Text, phrase: Text, kind: Kind, is_plural: Bool = false }
@@ -45,38 +45,104 @@ fn Clause.word(self, at: Int) -> Text { unicode.lower(@tokens.get(at)?.text else
 
 fn Clause.is_name(self, at: Int) -> Bool { @tokens.get(at)?.is_name else false }
 
-// Whether the word at a position could be part of an image.
+// Whether a word goes with the one before it, as in "T-shirt" or "London Bridge". An image has all
+// of the words that are tied together, or none of them.
+fn Clause.is_tied(self, at: Int) -> Bool { @follows_hyphen(at) or @continues_name(at) }
+
+fn Clause.follows_hyphen(self, at: Int) -> Bool {
+  0 < at < @tokens.size and english.is_hyphen(@tokens[at].joint)
+}
+
+fn Clause.continues_name(self, at: Int) -> Bool {
+  @is_name(at) and @is_name(at - 1) and not @is_speaker(at) and not @is_speaker(at - 1)
+}
+
+// As in "with Maria I walked".
+fn Clause.is_speaker(self, at: Int) -> Bool {
+  @tokens[at].text is "I" | "I'm" | "I'll" | "I'd" | "I've" and not @follows_hyphen(at + 1)
+}
+
+// The first of the words that are tied to this one.
+fn Clause.first_tied(self, at: Int) -> Int {
+  var first = at
+  while @is_tied(first) { first -= 1 }
+
+  first
+}
+
+fn Clause.is_end_word(self, word: Str) -> Bool {
+  @end_words.any(end => english.is_form_of(word, end))
+}
+
+// Whether the word at a position says enough to begin or end an image.
 fn Clause.is_vivid(self, at: Int) -> Bool {
   word = @word(at)
   root = word.cut('\'').0
+  is_first_name = root is "will" | "may" and (@continues_name(at) or @continues_name(at + 1))
   not word.is_empty()
-    and not english.is_small(word)
-    and not english.is_small(root)
-    and not @end_words.any(end => english.is_form_of(word, end))
+    and (is_first_name or not (english.is_small(word) or english.is_small(root)))
+    and not @is_end_word(word)
 }
 
+// Whether a word could be in an image, with those before it that are tied to it. He passes over
+// "spring-water" if spring is an end word, and the opening of “When Tom comes”.
+fn Clause.can_borrow(self, at: Int) -> Bool {
+  if not @is_vivid(at) { return false }
+  first = @first_tied(at)
+  (first == at or @is_vivid(first) or @is_lead(first))
+    and not @tokens[first..at].any(token => @is_end_word(unicode.lower(token.text)))
+}
+
+// The image that ends at this word.
 fn Clause.image_at(self, at: Size) -> Image? {
   word = @word(at)
-  if not @is_vivid(at) or word.has('\'') or @continues_name(at + 1) { return none }
-  known = nouns.look_up(word)
+  if word.has('\'') or @is_tied(at + 1) or not @can_borrow(at) { return none }
+  noun = try @noun_at(at)
+  Image { noun: word, phrase: @phrase(at), kind: noun.kind, is_plural: noun.is_plural }
+}
+
+fn Clause.noun_at(self, at: Size) -> Noun? {
+  known = @look_up(at)
   if known is some(noun) and @is_known_noun(at, noun) {
     // Daisy isn't a thing to be picked, as a daisy is.
-    kind = if @is_name(at) and noun.kind is :thing { Kind.other } else { noun.kind }
-    return Image { noun: word, phrase: @phrase(at), kind, is_plural: noun.is_plural }
+    return if @is_name(at) and noun.kind is :thing { Noun { ..noun, kind: :other } } else { noun }
   }
 
   if known is none and @is_new_noun(at) {
-    return Image { noun: word, phrase: @phrase(at), kind: :other, is_plural: looks_plural(word) }
+    return Noun { kind: :other, is_plural: looks_plural(@word(at)) }
   }
 
-  if @ends_name(at) { Image { noun: word, phrase: @phrase(at), kind: :other } } else { none }
+  if @ends_name(at) { Noun { kind: :other, is_plural: false } } else { none }
+}
+
+// A hyphenated word is known by its last part, as "half-moon" is, unless it's like
+// "sisters-in-law".
+fn Clause.look_up(self, at: Size) -> Noun? {
+  for part in @start_of(at)..at {
+    if @follows_hyphen(part + 1)
+        and english.prepositions.has(@word(part + 1))
+        and nouns.look_up(@word(part)) is some(head) {
+      return Noun { ..head, is_plural: head.is_plural or looks_plural(@word(at)) }
+    }
+  }
+
+  nouns.look_up(@word(at))
+}
+
+// Where the noun that ends here starts, for judging it by the word before. That's its last part,
+// unless it's built on a noun that he knows, as "rose-bush" is and "well-worn" isn't.
+fn Clause.noun_start(self, at: Size) -> Int {
+  first = @start_of(at)
+  has_noun = @tokens[first..at].any(token => nouns.look_up(unicode.lower(token.text)) is not none)
+  if has_noun and not @has_name(first, at) { first } else { at }
 }
 
 // Whether a word on the operator's lists is the head of a noun phrase here.
-fn Clause.is_known_noun(self, at: Size, noun: nouns.Noun) -> Bool {
-  previous = @word(at - 1)
+fn Clause.is_known_noun(self, at: Size, noun: Noun) -> Bool {
+  first = @noun_start(at)
+  previous = @word(first - 1)
   if english.verb_leads.has(previous) { return false }
-  if nouns.doubtful.has(@word(at)) and not @is_introduced(at) { return false }
+  if nouns.doubtful.has(@word(at)) and not @is_introduced(first) { return false }
 
   // In "the sun streams" the second word is a verb, and in "the kitchen window" it's the head.
   if noun.is_plural { return nouns.look_up(previous) is none }
@@ -88,8 +154,9 @@ fn Clause.is_known_noun(self, at: Size, noun: nouns.Noun) -> Bool {
 fn Clause.is_new_noun(self, at: Size) -> Bool {
   word = @word(at)
   next = @word(at + 1)
-  @is_introduced(at)
-    and @word(at - 1) != "her"  // Compare "I saw her run to the gate".
+  first = @noun_start(at)
+  @is_introduced(first)
+    and @word(first - 1) != "her"  // Compare "I saw her run to the gate".
     and not adjectives.has(word)
     and not dull_nouns.has(word)
     and not word.ends_with("ly")
@@ -104,29 +171,20 @@ fn Clause.is_verb_after(self, at: Size) -> Bool {
 }
 
 // Whether a word follows "the", "the old", "Anna's" or the like.
-fn Clause.is_introduced(self, at: Size) -> Bool {
-  noun_leads.has(@word(at - 1))
-    or (adjectives.has(@word(at - 1)) and noun_leads.has(@word(at - 2)))
-    or @is_owner(at - 1)
+fn Clause.is_introduced(self, at: Int) -> Bool {
+  @is_lead(at - 1) or (adjectives.has(@word(at - 1)) and @is_lead(at - 2)) or @is_owner(at - 1)
 }
 
 fn Clause.is_owner(self, at: Int) -> Bool { @is_vivid(at) and @word(at).ends_with("'s") }
 
-// Whether a word makes one name with the word before it, as in "London Bridge" or "T-shirt".
-fn Clause.continues_name(self, at: Int) -> Bool {
-  is_tied = if @tokens.get(at)?.joint == "-" {
-    @is_name(at - 1) or @is_name(at)
-  } else {
-    @is_name(at - 1) and @is_name(at)
-  }
-
-  is_tied and @is_vivid(at - 1) and @is_vivid(at) and not @is_owner(at - 1) and not @is_owner(at)
-}
-
-// Where the name that runs up to this word starts. Any other word starts by itself.
+// Where the name or the hyphenated word that runs up to this word starts, leaving out what leads up
+// to it in "The Hague" or "Anna's Daisy". Any other word starts by itself.
 fn Clause.start_of(self, at: Int) -> Int {
   var first = at
-  while @continues_name(first) { first -= 1 }
+  while @follows_hyphen(first)
+      or (@continues_name(first) and not @is_lead(first - 1) and not @is_owner(first - 1)) {
+    first -= 1
+  }
 
   first
 }
@@ -149,31 +207,48 @@ fn Clause.ends_name(self, at: Size) -> Bool {
 }
 
 fn Clause.phrase(self, at: Size) -> Text {
-  first = @start_of(at)
-  if @is_lead(first - 1) { return @with_lead(first, at) }
-
-  // Compare "my old Ford" with "the day Maria came".
-  previous = @word(first - 1)
-  is_modifier = if @is_name(at) {
-    adjectives.has(previous) or @is_owner(first - 1)
-  } else {
-    @is_vivid(first - 1) and not looks_plural(previous)
-  }
-
-  modifier = @start_of(first - 1)
-  if is_modifier and @is_lead(modifier - 1) { return @with_lead(modifier, at) }
-  if @is_owner(first - 1) and english.is_capitalized(@tokens[first - 1].text) {
-    return @quote(first - 1, at)
-  }
-
-  noun = @quote(first, at)
-  if @has_name(first, at) { return noun }
+  first = @phrase_start(at)
+  if @is_lead(first) { return @with_lead(first + 1, at) }
+  quoted = @quote(first, at)
+  if @has_name(first, at) or first < @start_of(at) { return quoted }
+  noun = unicode.lower(quoted)
   if nouns.family.has(noun) { english.capitalize(noun) } else { "the {noun}" }
 }
 
-// A word such as "my" that's tied to the next, as in "oh-my-stars", isn't borrowed with it.
+// The first word that he borrows with the noun that ends here.
+fn Clause.phrase_start(self, at: Size) -> Int {
+  first = @start_of(at)
+  before = first - 1
+  if @is_lead(before) { return before }
+  if @is_modifier(before, at) {
+    lead = @start_of(before) - 1
+    if @is_lead(lead) { return lead }
+  }
+
+  if @is_tied(first) or @is_named_owner(before) { @first_tied(before) } else { first }
+}
+
+// Whether he would borrow a word from between "the" and a noun. He leaves out one like "well-worn".
+fn Clause.is_modifier(self, at: Int, noun: Size) -> Bool {
+  if not @can_borrow(at) { return false }
+  if @is_owner(at) { return true }
+  if @follows_hyphen(at) and not @has_name(@start_of(at), at) { return false }
+
+  // Compare "my old Ford" with "the day Maria came".
+  if @is_name(noun) { adjectives.has(@word(at)) } else { not looks_plural(@word(at)) }
+}
+
+// Whether an owner can do without a "the", as "Grandpa's" can even at the start of a sentence.
+fn Clause.is_named_owner(self, at: Int) -> Bool {
+  @is_owner(at)
+    and @can_borrow(at)
+    and @tokens[@first_tied(at)..at + 1].any(token => english.is_capitalized(token.text))
+}
+
+// A word such as "my" leads up to nothing if it's part of something else, as in "oh-my-stars" or
+// "Plan A".
 fn Clause.is_lead(self, at: Int) -> Bool {
-  noun_leads.has(@word(at)) and @tokens[at + 1].joint != "-"
+  noun_leads.has(@word(at)) and not @is_tied(at) and not @follows_hyphen(at + 1)
 }
 
 // These words, and the one that leads up to them. "A Ford" doesn't become "the Ford".

@@ -67,6 +67,7 @@ fn is_named(line: [Piece], at: Int) -> Bool {
 // hyphenated word or of names that stand together.
 fn is_bad_cut(line: [Piece], at: Int) -> Bool {
   0 < at < line.size
+    and line[at].gap != ", "
     and (hyphens.has(line[at].gap)
       or [at - 1, at].all(each => is_named(line, each) and line[each].word != "I"))
 }
@@ -153,4 +154,47 @@ test "Daisy isn't a thing, and the Thames isn't plural" {
     Image { noun: "daisy", phrase: "Daisy", kind: :other },
     Image { noun: "thames", phrase: "the Thames", kind: :place },
   ]
+}
+
+test "a hyphenated word is borrowed whole, as a noun or as an owner" {
+  image: Text = each(
+    "my great-great-grandmother",
+    "her father-in-law's garden",
+    "the old half-moon",
+    "the rose-bush",
+    "the apple-trees",
+    "the jack-o'-lantern",
+    "my mother\u{2011}in\u{2011}law",
+  )
+
+  expect phrases("I saw {image} in it") == [image]
+  expect phrases("Half-moons rise. Anne-Marie's boat") == ["the half-moons", "Anne-Marie's boat"]
+  expect phrases("the well-worn path, my rose-colored coat") == ["the path", "the coat"]
+}
+
+test "a hyphenated word has the kind and the number of its head" {
+  (word, is_plural) =
+    each(("sister-in-law", false), ("sisters-in-law", true), ("sister-in-laws", true))
+  expect in_line("my {word} sang", []) is [image]
+    and image.kind == :being
+    and image.is_plural == is_plural
+}
+
+test "names that stand together are whole, even with an owner or a small word among them" {
+  image: Text =
+    each("Aunt May's boat", "New York's Central Park", "Gone With The Wind", "eBay's Ford")
+  expect phrases("I saw {image} in it") == [image]
+  expect phrases("With Maria I walked") == ["Maria"]
+}
+
+test "he passes over what he can't take whole" {
+  expect phrases(
+    each(
+      "the spring-water in",
+      "to Palm Springs Hotel in",
+      "at Uncle Bob's in",
+      "I said, “When Tom is",
+    )
+  ).is_empty()
+  expect phrases("to Spring Hill's garden") == ["the garden"]
 }
