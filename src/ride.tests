@@ -387,3 +387,15 @@ test "he borrows all of a name, or of a hyphenated word" (seed: Int) {
   expect answer.contains("the forget-me-nots")
     or not (answer.contains("the forget") or answer.contains("nots"))
 }
+
+test "an owner keeps its apostrophe" (seed: Int) {
+  for image in ["James' Ford", "my boss' car"] {
+    expect_borrowed("I drove [{image}] last spring", seed)
+  }
+}
+
+test "a journey's quote keeps a hyphen" {
+  var riding = new_ride(1)
+  _ = riding.hear("He found a well-hidden spring")
+  expect page.journey(riding.so_far, 0).contains("  ...well-hidden spring  ")
+}
