@@ -198,3 +198,33 @@ test "he passes over what he can't take whole" {
   ).is_empty()
   expect phrases("to Spring Hill's garden") == ["the garden"]
 }
+
+test "wherever an owner stands, he borrows it with its apostrophe or not at all" {
+  owner: Text =
+    each("James'", "Uncle Giles’", "Max'", "my boss'", "the boys'", "my in-laws'", "Anna's")
+  frame = each(
+    "# in",
+    "I saw # in",
+    "'Twas # in",
+    "I said 'no' to # in",
+    "I said, '# is here.' So",
+    "‘I saw # in it’",
+  )
+  plain = owner.replace("’", "'")
+  word = english.words(owner).last() else panic("it has a word")
+  for owned in ["Ford", "car", "boats", "watch", "old car", "tuba", "spring", "very own", ""] {
+    for phrase in phrases(frame.replace("#", "{owner} {owned}")) {
+      expect phrase.contains(plain) or not english.words(phrase).has(word)
+    }
+  }
+
+  for owned in ["Ford", "car", "boats", "watch"] {
+    expect phrases(frame.replace("#", "{owner} {owned}")) == ["{plain} {owned}"]
+  }
+}
+
+test "a closing quote isn't an owner's apostrophe" {
+  expect phrases("I sang 'Yellow Roses' all day") == ["Yellow Roses"]
+  expect phrases("the 'glass' door") == ["the glass door"]
+  expect phrases("I said 'the roses' by the boys' boat") == ["the roses", "the boys' boat"]
+}

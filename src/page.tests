@@ -57,3 +57,23 @@ test "a word's senses are listed with the latest line of each, whoever wrote it"
       trap        to set off a trap or a surprise
     """
 }
+
+test "a quote has a word and the two before it, with no marks between them but hyphens" {
+  gaps: List<(Text, Text)> = [
+    ("-", "-"),
+    ("\u{2011}", "\u{2011}"),
+    ("'-", "-"),
+    ("\u{ad}-", "-"),
+    (" ", " "),
+    (" - ", " "),
+    ("--", " "),
+    ("—", " "),
+    ("' ", " "),
+    (". ", " "),
+  ]
+
+  (first, second) = (each(gaps), each(gaps))
+  (opening, dots) = each(("", ""), ("-", ""), ("one ", "..."), ("one-", "..."))
+  expect lead_up("{opening}Mr{first.0}Fox{second.0}Spring-like", "spring")
+    == "{dots}Mr{first.1}Fox{second.1}Spring"
+}
