@@ -77,6 +77,10 @@
 - He passes over a hyphenated word, or names that stand together, if one of the six words is among
   them, or a small word is at either end, as in "father-to-be" or "Doctor Who". Will, May and an
   opening "The" or "My" don't count as small. He leaves out "well-worn" from "the well-worn path".
+- An apostrophe after a last s, x or z makes an owner, as in "James' Ford", unless it's needed to
+  close a quotation. He borrows an owner only with its apostrophe and what it owns.
+- A journey quotes each end word with the two words before it, and any hyphens between them. So it
+  may begin inside a hyphenated word.
 - He follows the writer in leaving off capitals and periods, but has a capital after a finished
   sentence.
 - A line with control characters, or that isn't UTF-8, is asked for again. A tab becomes a space,

@@ -29,6 +29,10 @@ const other_small_words = word_set("""
 // The period after one of these doesn't end a sentence.
 const titles = word_set("Mr Mrs Ms Dr St")
 
+// An apostrophe before one of these doesn't open a quotation, and nor does one before a number.
+const clipped_words =
+  word_set("tis twas twere twill twixt tween neath til till cause em round bout")
+
 pub fn word_set(text: Str) -> Set<Text> { Set.of(text.words().map(word => copy word)) }
 
 // Whether a word only holds a sentence together, and says nothing of its subject.
@@ -64,13 +68,28 @@ pub fn words(line: Str) -> List<Text> { words_as_written(line).map(word => unico
 
 pub fn words_as_written(line: Str) -> List<Text> {
   plain = as_seen(line)
-  var found = List<Text>()
-  for piece in unicode.split_where(plain, c => not is_in_word(c)) {
-    word = piece.trim_chars("'")
-    if not word.is_empty() { found.push(word) }
-  }
+  pieces(plain).map(piece => copy piece.word)
+}
 
-  found
+// For each word, the hyphen that joins it to the one before, or else a space.
+pub fn joints(line: Str) -> List<Text> {
+  plain = as_seen(line)
+  pieces(plain).map(piece => copy (hyphen_in(piece.gap) else " "))
+}
+
+// A word, with the space and marks just before it, and the rest of its line.
+type Piece { gap: Str, word: Str, rest: Str }
+
+fn pieces(plain: Str) -> List<Piece> {
+  var found = List<Piece>(), rest = plain
+  loop {
+    (gap, onward) = unicode.split_prefix_where(rest, c => c == '\'' or not is_in_word(c))
+    if onward.is_empty() { return found }
+    (run, _) = unicode.split_prefix_where(onward, c => is_in_word(c))
+    (word, _) = unicode.split_suffix_where(run, c => c == '\'')
+    rest = onward[word.size..]
+    found.push(Piece { gap, word, rest })
+  }
 }
 
 fn as_seen(line: Str) -> Text {
@@ -78,29 +97,59 @@ fn as_seen(line: Str) -> Text {
 }
 
 // A word as it was written. Its joint comes between it and the word before: a space, a hyphen or a
-// title's period.
-pub data Token { joint: Text, text: Text, is_name: Bool }
+// title's period. A bare owner has an apostrophe after its text, as in "James' Ford".
+pub data Token { joint: Text, text: Text, is_name: Bool, is_bare_owner: Bool }
 
 // The words of a line, in the parts that its punctuation marks divide it into. A word with a
 // capital in the middle of a sentence is a name, so long as some word of the line starts in lower
 // case.
 pub fn clauses(line: Str) -> List<List<Token>> {
-  written = words_as_written(line)
-  has_lower = written.any(word => unicode.is_lower(word.char_list()[0]))
   plain = as_seen(line)
-  var rest: Str = plain, found = List<List<Token>>()
-  for at, text in written {
-    (gap, some(after)) = rest.cut_text(text) else panic("the line has its words in order")
-    rest = after
-    follows_title = at > 0 and titles.has(written[at - 1]) and gap.trim_end() == "."
+  written = pieces(plain)
+  has_lower = written.any(piece => unicode.is_lower(piece.word.char_list()[0]))
+  owners = bare_owners(written)
+  var found = List<List<Token>>()
+  for at, piece in written {
+    Piece { gap, word, .. } = piece
+    follows_title = at > 0 and titles.has(written[at - 1].word) and gap.trim_end() == "."
     marks = if follows_title or is_hyphen(gap) { List<Char>() } else { gap.char_list() }
     if at == 0 or not marks.all(c => is_in_clause(c)) { found.push([]) }
     opens_sentence = at == 0 or marks.any(c => c is '.' | '!' | '?')
     found[found.size - 1].push(Token {
       joint: if follows_title { ". " } else if is_hyphen(gap) { gap } else { " " },
-      text,
-      is_name: has_lower and not opens_sentence and unicode.lower(text) != text,
+      text: word,
+      is_name: has_lower and not opens_sentence and unicode.lower(word) != word,
+      is_bare_owner: owners.has(at),
     })
+  }
+
+  found
+}
+
+// The positions of the words whose apostrophe is an owner's, as in "the boys' boat". In 'the boys'
+// it closes a quotation, unless a later mark turns out to do that.
+fn bare_owners(written: [Piece]) -> Set<Int> {
+  var found = Set<Int>(), is_quoting = false, closer: Int? = none
+  for at, piece in written {
+    if (piece.gap.ends_with("'") or piece.gap.ends_with("‘"))
+        and not clipped_words.has(piece.word.lower_ascii())
+        and not piece.word[0].is_digit() {
+      (is_quoting, closer) = (true, none)
+    }
+
+    (_, past_stops) = unicode.split_prefix_where(piece.rest, c => c is '.' | ',' | '!' | '?')
+    if not past_stops.starts_with("'") { continue }
+    could_own =
+      piece.rest.starts_with("'") and piece.word.last_bytes(1).lower_ascii() is "s" | "x" | "z"
+    if not could_own {
+      if closer.take() is some(owner) { found.add(owner) }
+    } else if is_quoting {
+      closer = at
+    } else {
+      found.add(at)
+    }
+
+    is_quoting = false
   }
 
   found
@@ -108,7 +157,12 @@ pub fn clauses(line: Str) -> List<List<Token>> {
 
 // Whether what comes between two words makes one word of them, as in "half-moon" or
 // "rock-'n'-roll".
-pub fn is_hyphen(gap: Str) -> Bool { gap.trim_chars("'") is "-" | "\u{2010}" | "\u{2011}" }
+pub fn is_hyphen(gap: Str) -> Bool { hyphen_in(gap) is not none }
+
+fn hyphen_in(gap: Str) -> Str? {
+  mark = gap.trim_suffix("‘").trim_chars("'")
+  if mark is "-" | "\u{2010}" | "\u{2011}" { mark } else { none }
+}
 
 // Whether a line's last mark, inside any quotes or brackets, is one that ends a sentence.
 pub fn ends_sentence(line: Str) -> Bool {

@@ -96,7 +96,10 @@ fn Clause.can_borrow(self, at: Int) -> Bool {
 // The image that ends at this word.
 fn Clause.image_at(self, at: Size) -> Image? {
   word = @word(at)
-  if word.has('\'') or @is_tied(at + 1) or not @can_borrow(at) { return none }
+  if word.has('\'') or @is_tied(at + 1) or @tokens[at].is_bare_owner or not @can_borrow(at) {
+    return none
+  }
+
   noun = try @noun_at(at)
   Image { noun: word, phrase: @phrase(at), kind: noun.kind, is_plural: noun.is_plural }
 }
@@ -145,7 +148,10 @@ fn Clause.is_known_noun(self, at: Size, noun: Noun) -> Bool {
   if nouns.doubtful.has(@word(at)) and not @is_introduced(first) { return false }
 
   // In "the sun streams" the second word is a verb, and in "the kitchen window" it's the head.
-  if noun.is_plural { return nouns.look_up(previous) is none }
+  if noun.is_plural {
+    return nouns.look_up(previous) is none or @is_owner(first - 1)
+  }
+
   next = @word(at + 1)
   nouns.doubtful.has(next) or not (nouns.look_up(next) is some(head) and not head.is_plural)
 }
@@ -175,7 +181,9 @@ fn Clause.is_introduced(self, at: Int) -> Bool {
   @is_lead(at - 1) or (adjectives.has(@word(at - 1)) and @is_lead(at - 2)) or @is_owner(at - 1)
 }
 
-fn Clause.is_owner(self, at: Int) -> Bool { @is_vivid(at) and @word(at).ends_with("'s") }
+fn Clause.is_owner(self, at: Int) -> Bool {
+  @is_vivid(at) and (@word(at).ends_with("'s") or @tokens[at].is_bare_owner)
+}
 
 // Where the name or the hyphenated word that runs up to this word starts, leaving out what leads up
 // to it in "The Hague" or "Anna's Daisy". Any other word starts by itself.
@@ -260,7 +268,13 @@ fn Clause.with_lead(self, first: Int, last: Int) -> Text {
 // These words, joined as the writer joined them. All but the noun are as they were written.
 fn Clause.quote(self, first: Int, last: Int) -> Text {
   var text = ""
-  for at in first..last { text.add("{@tokens[at].text}{@tokens[at + 1].joint}") }
+  for at in first..last {
+    text.add(@tokens[at].text)
+
+    // A hyphen comes with any apostrophe that's beside it.
+    if @tokens[at].is_bare_owner and not @follows_hyphen(at + 1) { text.add("'") }
+    text.add(@tokens[at + 1].joint)
+  }
 
   text + @spelling(last)
 }

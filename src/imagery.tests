@@ -196,12 +196,12 @@ test "he passes over what he can't take whole" {
       "I said, “When Tom is",
     )
   ).is_empty()
-  expect phrases("to Spring Hill's garden") == ["the garden"]
+  expect phrases(each("to Spring Hill's garden", "my in-laws' garden")) == ["the garden"]
 }
 
 test "wherever an owner stands, he borrows it with its apostrophe or not at all" {
   owner: Text =
-    each("James'", "Uncle Giles’", "Max'", "my boss'", "the boys'", "my in-laws'", "Anna's")
+    each("James'", "Giles’", "Max'", "my boss'", "the boys'", "my half-sisters'", "Anna's")
   frame = each(
     "# in",
     "I saw # in",

@@ -65,11 +65,15 @@ pub fn journey(so_far: Poem, seat: Seat) -> Text {
   text
 }
 
-// A word with the two before it.
+// A word with the two before it, and any hyphens between them.
 fn lead_up(text: Str, name: Str) -> Text {
   said = english.words_as_written(text)
   at = english.words(text).find_last_where(word => word == name) else panic("the line has the word")
-  quote = said[..at + 1].last_items(3).join(" ")
+  joints = english.joints(text)
+  var quote = ""
+  for before in max(at - 2, 0)..at { quote.add(said[before] + joints[before + 1]) }
+
+  quote.add(said[at])
   if at < 3 { quote } else { "...{quote}" }
 }
 
