@@ -399,3 +399,10 @@ test "a journey's quote keeps a hyphen" {
   _ = riding.hear("He found a well-hidden spring")
   expect page.journey(riding.so_far, 0).contains("  ...well-hidden spring  ")
 }
+
+test "he doesn't take \"is\" or \"has\" for an owner" (seed: Int) {
+  expect not answer_to("Tom's asleep by the spring", seed).contains("asleep")
+  expect not answer_to("The sun's gone down behind the spring", seed).contains("gone")
+  expect_borrowed("[Grandpa's sofa] has lost a spring", seed)
+  expect_borrowed("I prune [my mother's roses] in the spring", seed)
+}
