@@ -228,3 +228,19 @@ test "a closing quote isn't an owner's apostrophe" {
   expect phrases("the 'glass' door") == ["the glass door"]
   expect phrases("I said 'the roses' by the boys' boat") == ["the roses", "the boys' boat"]
 }
+
+test "after 's he borrows a name or a noun that he knows, and no other word" {
+  owner = each("Tom's", "the sun's", "my father-in-law's", "Aunt May's")
+  frame = each("so # by it", "so # wheezed", "so # I think", "so #, and")
+  for word in ["asleep", "gone", "singing", "tuba", "always", "bone-idle", "half-asleep"] {
+    expect phrases(frame.replace("#", "{owner} {word}")).is_empty()
+  }
+
+  for word in ["sofa", "roses", "watch", "half-sister", "Ford", "Rolls-Royce"] {
+    expect phrases(frame.replace("#", "{owner} {word}")) == ["{owner} {word}"]
+  }
+}
+
+test "a bare apostrophe can't stand for a verb, so any noun may follow it" {
+  expect phrases("my boss' tuba wheezed") == ["my boss' tuba"]
+}
