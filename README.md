@@ -56,6 +56,10 @@ only by a capital in the middle of a sentence, so at the start of one, Daisy bec
 New York just "York". Quoted speech doesn't start a sentence, so from `She said, "The river is high"`
 he borrows "The river", capital and all.
 
+He can't tell an owner's 's from that of "is" or "has", so after 's he borrows only a name, or a noun
+that he knows. He passes over "Tom's tuba" along with "Tom's asleep", and takes "Tom's home" for a
+place even if you meant that Tom is home.
+
 Each word has a file in src/stock/, and a new one needs a file there and an entry in src/stock.stet.
 A saved ride knows a sense by its position, so a new sense goes last.
 

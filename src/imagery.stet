@@ -163,6 +163,7 @@ fn Clause.is_new_noun(self, at: Size) -> Bool {
   first = @noun_start(at)
   @is_introduced(first)
     and @word(first - 1) != "her"  // Compare "I saw her run to the gate".
+    and (@is_name(at) or not @word(first - 1).ends_with("'s"))  // Compare "Tom's asleep".
     and not adjectives.has(word)
     and not dull_nouns.has(word)
     and not word.ends_with("ly")
