@@ -406,3 +406,24 @@ test "he doesn't take \"is\" or \"has\" for an owner" (seed: Int) {
   expect_borrowed("[Grandpa's sofa] has lost a spring", seed)
   expect_borrowed("I prune [my mother's roses] in the spring", seed)
 }
+
+test "his verb agrees with feet, people, the news, a canvas and Mrs. Woods" {
+  (opening, image, verb) = each(
+    ("My feet were cold", "my feet", "are"),
+    ("The people", "the people", "are"),
+    ("I heard the news", "the news", "is"),
+    ("I stretched the canvas", "the canvas", "is"),
+    ("We met Mrs. Woods", "mrs. woods", "is"),
+  )
+
+  var verbs = Set<Text>()
+  for seed in 0..30 {
+    var riding = Ride([0, 6, 2, 3, 4, 5].map(at => copy stock.words[at]), random.new(seed))
+    _ = riding.hear("{opening} in the spring")
+    answer = riding.so_far.lines[1].text.lower_ascii()
+    after = answer.cut_text(image).1 else panic("he didn't borrow it")
+    if after.words().first() is some(next) and next is "is" | "are" { verbs.add(next) }
+  }
+
+  expect verbs.keys() == [verb]
+}
