@@ -244,3 +244,28 @@ test "after 's he borrows a name or a noun that he knows, and no other word" {
 test "a bare apostrophe can't stand for a verb, so any noun may follow it" {
   expect phrases("my boss' tuba wheezed") == ["my boss' tuba"]
 }
+
+fn are_plural(text: Str) -> List<Bool> { in_line(text, []).map(image => image.is_plural) }
+
+test "a noun whose ending misleads has its own number, wherever it stands" {
+  frame = each("the # in", "My old # in", "THE # IN", "Tom's # in", "my boss' # in", "the sea-# in")
+  for word in ["feet", "teeth", "people", "People", "geese"] {
+    expect are_plural(frame.replace("#", word)) == [true]
+  }
+
+  for word in ["news", "News", "canvas", "gas", "lens", "atlas", "bus"] {
+    expect are_plural(frame.replace("#", word)) == [false]
+  }
+}
+
+test "any other unknown noun goes by its ending" {
+  expect are_plural("the lenses in the tubas by the abyss in the cattle in")
+    == [true, true, false, false]
+}
+
+test "a name with a title is singular, though what it owns or describes may not be" {
+  title = each("Mr", "Mrs", "Ms", "Dr", "St") + each(". ", " ")
+  name = title + each("Woods", "Jones", "Ann Rivers", "Smith-Fields", "Feet", "Fox")
+  expect are_plural(each("We met {name} in", "{name} came in", "my old {name} in")) == [false]
+  expect are_plural(each("We fed {name}'s cats", "We took the {name} trains")) == [true]
+}
