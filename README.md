@@ -58,7 +58,10 @@ he borrows "The river", capital and all.
 
 He can't tell an owner's 's from that of "is" or "has", so after 's he borrows only a name, or a noun
 that he knows. He passes over "Tom's tuba" along with "Tom's asleep", and takes "Tom's home" for a
-place even if you meant that Tom is home.
+place even if you meant that Tom is home. His verbs agree with the nouns on his lists. He also knows
+that feet, teeth and people are plural, and that news, canvas, gas, lens, atlas and a name after Mr.,
+Mrs., Ms., Dr. or St. are singular. For other nouns he goes by the ending, so he'll write "the cattle
+is", "the cosmos are" and "Miss Woods are".
 
 Each word has a file in src/stock/, and a new one needs a file there and an entry in src/stock.stet.
 A saved ride knows a sense by its position, so a new sense goes last.

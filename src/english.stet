@@ -27,7 +27,7 @@ const other_small_words = word_set("""
   """)
 
 // The period after one of these doesn't end a sentence.
-const titles = word_set("Mr Mrs Ms Dr St")
+pub const titles = word_set("Mr Mrs Ms Dr St")
 
 // An apostrophe before one of these doesn't open a quotation, and nor does one before a number.
 const clipped_words =

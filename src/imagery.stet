@@ -101,7 +101,8 @@ fn Clause.image_at(self, at: Size) -> Image? {
   }
 
   noun = try @noun_at(at)
-  Image { noun: word, phrase: @phrase(at), kind: noun.kind, is_plural: noun.is_plural }
+  is_plural = noun.is_plural and not @has_title(at)
+  Image { noun: word, phrase: @phrase(at), kind: noun.kind, is_plural }
 }
 
 fn Clause.noun_at(self, at: Size) -> Noun? {
@@ -111,11 +112,19 @@ fn Clause.noun_at(self, at: Size) -> Noun? {
     return if @is_name(at) and noun.kind is :thing { Noun { ..noun, kind: :other } } else { noun }
   }
 
+  is_plural = nouns.misleading.get(@word(at))
   if known is none and @is_new_noun(at) {
-    return Noun { kind: :other, is_plural: looks_plural(@word(at)) }
+    return Noun { kind: :other, is_plural: is_plural else looks_plural(@word(at)) }
   }
 
-  if @ends_name(at) { Noun { kind: :other, is_plural: false } } else { none }
+  if @ends_name(at) { Noun { kind: :other, is_plural: is_plural else false } } else { none }
+}
+
+// Whether a name with a title ends here. A title that opens a sentence is just before the name.
+fn Clause.has_title(self, at: Size) -> Bool {
+  first = @start_of(at)
+  @has_name(first, at)
+    and @tokens[max(first - 1, 0)..at].any(token => english.titles.has(token.text))
 }
 
 // A hyphenated word is known by its last part, as "half-moon" is, unless it's like
@@ -161,9 +170,14 @@ fn Clause.is_new_noun(self, at: Size) -> Bool {
   word = @word(at)
   next = @word(at + 1)
   first = @noun_start(at)
+
+  // Compare "Tom's asleep".
+  if @word(first - 1).ends_with("'s") and not @is_name(at) and not nouns.misleading.has(word) {
+    return false
+  }
+
   @is_introduced(first)
     and @word(first - 1) != "her"  // Compare "I saw her run to the gate".
-    and (@is_name(at) or not @word(first - 1).ends_with("'s"))  // Compare "Tom's asleep".
     and not adjectives.has(word)
     and not dull_nouns.has(word)
     and not word.ends_with("ly")

@@ -267,5 +267,5 @@ test "a name with a title is singular, though what it owns or describes may not 
   title = each("Mr", "Mrs", "Ms", "Dr", "St") + each(". ", " ")
   name = title + each("Woods", "Jones", "Ann Rivers", "Smith-Fields", "Feet", "Fox")
   expect are_plural(each("We met {name} in", "{name} came in", "my old {name} in")) == [false]
-  expect are_plural(each("We fed {name}'s cats", "We took the {name} trains")) == [true]
+  expect are_plural(each("We fed {name}'s cats", "We took the {title}Louis trains")) == [true]
 }

@@ -79,6 +79,19 @@ const irregular_plurals = Map.of_pairs([
   ("loaves", "loaf"),
 ])
 
+// Whether each of these is plural, since its ending would mislead him. They aren't among the nouns
+// above, which he borrows even with no word such as "the" before them.
+pub const misleading = Map.of_pairs([
+  ("feet", true),
+  ("teeth", true),
+  ("people", true),
+  ("news", false),
+  ("canvas", false),
+  ("gas", false),
+  ("lens", false),
+  ("atlas", false),
+])
+
 pub fn look_up(word: Str) -> Noun? {
   if kind_of(word) is some(kind) { return Noun { kind, is_plural: false } }
   for singular in possible_singulars(word) {
