@@ -87,7 +87,7 @@ fn pieces(plain: Str) -> List<Piece> {
     if onward.is_empty() { return found }
     (run, _) = unicode.split_prefix_where(onward, c => is_in_word(c))
     (word, _) = unicode.split_suffix_where(run, c => c == '\'')
-    rest = onward[word.size..]
+    rest = onward.trim_prefix(word)
     found.push(Piece { gap, word, rest })
   }
 }
@@ -133,7 +133,7 @@ fn bare_owners(written: [Piece]) -> Set<Int> {
   for at, piece in written {
     if (piece.gap.ends_with("'") or piece.gap.ends_with("‘"))
         and not clipped_words.has(piece.word.lower_ascii())
-        and not piece.word[0].is_digit() {
+        and piece.word.get(0) is not some('0'..='9') {
       (is_quoting, closer) = (true, none)
     }
 

@@ -64,6 +64,8 @@ fn Clause.is_speaker(self, at: Int) -> Bool {
 
 // The first of the words that are tied to this one.
 fn Clause.first_tied(self, at: Int) -> Int {
+  claim min(at, 0) <= result <= at
+
   var first = at
   while @is_tied(first) { first -= 1 }
 
@@ -203,6 +205,8 @@ fn Clause.is_owner(self, at: Int) -> Bool {
 // Where the name or the hyphenated word that runs up to this word starts, leaving out what leads up
 // to it in "The Hague" or "Anna's Daisy". Any other word starts by itself.
 fn Clause.start_of(self, at: Int) -> Int {
+  claim min(at, 0) <= result <= at
+
   var first = at
   while @follows_hyphen(first)
       or (@continues_name(first) and not @is_lead(first - 1) and not @is_owner(first - 1)) {
@@ -230,6 +234,9 @@ fn Clause.ends_name(self, at: Size) -> Bool {
 }
 
 fn Clause.phrase(self, at: Size) -> Text {
+  // No phrase ends inside a hyphenated word, or among names that stand together.
+  proved require not @is_tied(at + 1)
+
   first = @phrase_start(at)
   if @is_lead(first) { return @with_lead(first + 1, at) }
   quoted = @quote(first, at)
@@ -240,6 +247,9 @@ fn Clause.phrase(self, at: Size) -> Text {
 
 // The first word that he borrows with the noun that ends here.
 fn Clause.phrase_start(self, at: Size) -> Int {
+  // Nor does a phrase begin inside a hyphenated word, or among names that stand together.
+  claim not @is_tied(result)
+
   first = @start_of(at)
   before = first - 1
   if @is_lead(before) { return before }
