@@ -22,6 +22,17 @@ grep -q '^SPRING rode 1 time' out
 } | timeout 40 "$PROGRAM" > out
 test "$(grep -c '^   2  .*Robin Daisy-Ann Robin' out)" = 2
 
+# So is a run of owners, and what they own is one hyphenated word.
+{
+  echo "spring light post ring fall bank"
+  printf 'I met '
+  yes "Anna's James'" | head -n 25000 | tr '\n' ' '
+  yes "great" | head -n 50000 | tr '\n' '-'
+  echo "aunt in spring"
+} > in
+timeout 40 "$PROGRAM" < in > out
+test "$(grep '^   2  ' out | grep -o "Anna's \|James' \|great-" | wc -l)" = 100000
+
 # A line is compared with a corrected one. That takes seconds, or minutes if it's word by word.
 long_line() { seq -f "$1%.0f" 200000 | tr '\n' ' '; echo spring; }
 {
