@@ -1,10 +1,11 @@
 # Notes
 
 ## Open questions about the spec
-- **What if I send back a line, and the poem's other lines have all the word's other senses?** That
-  can happen once the word has come around seven times. `/again` calls for another sense, but any
-  other would be a repeat while the one that I sent back is unused, against rules 2 and 8. He keeps
-  those rules, so he says the same sense in other words. In the envoi, that goes for each word alone.
+- **Is "I" a name that stands together with the one before it?** It has a capital, but he has never
+  taken it for part of a name, and can't tell "Elizabeth I" from "with Maria I walked". He borrows
+  "Elizabeth" and "Maria". The same goes for I'm, I'll, I'd and I've.
+- **Which words are titles?** He has only Mr, Mrs, Ms, Dr and St, with or without a period, so he
+  still writes "Miss Woods are".
 
 ## Rules that must always hold
 1. Every line ends on the word that the sestina's rotation calls for, whoever wrote it.
@@ -25,11 +26,12 @@
 12. Saving overwrites nothing but this ride's own last save, and never costs me the poem.
 13. `/again` changes only the line of his that I sent back, and never to the same one word for word.
     Every other line, guess and correction stays as it was.
-14. An `/again` that's refused changes nothing, not even his later answers. A ride in which I send
-    nothing back has the same lines for its seed as before there was an `/again`.
+14. An `/again` that's refused changes nothing, not even his later answers.
 15. If I leave by `/quit`, Ctrl-D or Ctrl-C with a file in use, either it has the whole ride, or his
     last line starts `Not saved:`.
 16. He never borrows part of a hyphenated word, or of names that stand together.
+17. Rides that I've saved still open, with their lines unchanged. A seed gives the lines that it
+    always has, unless a fix that I asked for changes a guess, an image or a verb in that ride.
 
 ## Other rules
 - The writer has the odd lines, and so the first and the last.
@@ -41,7 +43,8 @@
 - A line that starts with `/` is a command, and never goes into the poem.
 - Only a line's end words count as uses. If a line has one twice, the later counts.
 - If every sense of a word has been used, the operator takes the one that has waited longest.
-- The writer may repeat a sense, and the journey marks it "(again)".
+- The writer may repeat a sense, and the journey marks it "(again)". A sense in the writer's own
+  words is a repeat only if it's typed just the same, capitals and all.
 - Only the writer's lines can be corrected. A sense in the writer's own words uses up none of the
   listed ones. A listed sense's name or gloss is that sense even in quotes, whatever its capitals
   and punctuation, and with or without an opening "a", "an", "the" or "to".
@@ -54,6 +57,9 @@
 - In place of a line that was sent back, he takes each end word in another sense, which no line
   above or below has. The old sense is then unused, so a second `/again` may bring it back. `/undo`
   never brings the old line back.
+- If the poem's other lines have all the word's other senses, he keeps the sense that was sent back,
+  and says it in other words. In the envoi, that goes for each word alone. He may have only two
+  wordings to go between.
 - His new line takes its imagery from my lines above it, and its style from the one just above. If
   those have no image, he uses what's around the carousel, even if a later line has one.
 - A new line with at least two different telling words, which are any but small ones such as "the"
@@ -68,12 +74,14 @@
   operator uses what's around the carousel. He never borrows one of the six words as an image.
 - A word with a capital anywhere in it, in the middle of a sentence, is a name, so long as some word
   of that line starts in lower case. A sentence starts with each line, and after `.`, `!` or `?`,
-  though not after Mr., Mrs., Ms., Dr. or St. Quoted speech doesn't start one.
-- He keeps a name's capitals, and gives it no "the" that the writer didn't, so "a Ford" stays
-  "a Ford". Names stand together if nothing but space, hyphens, apostrophes or a title's period
-  comes between them, as in "London Bridge" and "St. Mary's".
+  though not after Mr., Mrs., Ms., Dr. or St. Quoted speech doesn't start one. So "John F. Kennedy"
+  gives "John F", and "New York" gives "York" if it opens a line.
+- He keeps a name's capitals, though one that opens his line may gain another, as "EBay" does. He
+  gives it no "the" that the writer didn't, so "a Ford" stays "a Ford".
+- Names stand together if nothing but space, hyphens, apostrophes or a title's period comes between
+  them, as in "London Bridge" and "St. Mary's".
 - A word is hyphenated if its parts are joined by one hyphen, with no space. Unicode's hyphen and
-  non-breaking hyphen count too. He keeps it as it was typed.
+  non-breaking hyphen count too. He keeps each hyphen as it was typed.
 - He passes over a hyphenated word, or names that stand together, if one of the six words is among
   them, or a small word is at either end, as in "father-to-be" or "Doctor Who". Will, May and an
   opening "The" or "My" don't count as small. He leaves out "well-worn" from "the well-worn path".
@@ -82,7 +90,8 @@
 - A journey quotes each end word with the two words before it, and any hyphens between them. So it
   may begin inside a hyphenated word.
 - He follows the writer in leaving off capitals and periods, but has a capital after a finished
-  sentence.
+  sentence, for "I" or a lone "Grandma", and where he opens with a quotation. He leaves off the
+  period only after a line that ends in a letter.
 - A line with control characters, or that isn't UTF-8, is asked for again. A tab becomes a space,
   and space at either end of a line is dropped, including indentation.
 - Ctrl-C leaves out a half-typed line, and with no line in the poem it prints no poem. It lets a

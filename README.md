@@ -28,11 +28,13 @@ same lines.
 | `/senses`, `/senses spring` | see what a word's senses mean, and where they were used |
 | `/poem`, `/undo`, `/help` | read the poem, take back your last turn, or list the commands |
 | `/again`, `/again 8` | send back his latest line, or line 8, and get a new one in its place |
-| `/save FILE` | keep the ride in a file, which he keeps up to date. `/save` alone says which is in use |
+| `/save FILE` | keep the ride in a file, which he keeps up to date. `/save` alone says which is in use, and if it's behind |
 | `/quit`, Ctrl-D or Ctrl-C | stop early, with the poem and the journeys so far |
 
 After `/again` he takes the end word in another sense. But he still never repeats a sense while one
 is unused, so if the poem's other lines have all six others, he says the same one in other words.
+He may then have just two wordings, or three in the envoi, so a second `/again` can bring back the
+line that you first sent back.
 
 Once you've typed `/save ride`, each line, correction, `/again` and `/undo` is in that file before
 the next prompt, so you can get off at any time, or just close the terminal.
@@ -42,19 +44,38 @@ the next prompt, so you can get off at any time, or just close the terminal.
 
 He never writes over anything but this ride's own last save. If the name is taken, if another
 terminal has changed the file, or if the disk is full, he says `Not saved:` and why, and the ride
-goes on. Terminals take turns at saving, but he can't notice a change that some other program makes
-in the very instant of his save. The file isn't for editing by hand, and a changed one is refused.
+goes on. If the file in use is behind when you leave by `/quit`, Ctrl-D or Ctrl-C, he tries once more,
+and if that fails his last line is `Not saved:` too. Closing the terminal gives him no such chance.
 
+Terminals take turns at saving, but he can't notice a change that some other program makes in the
+very instant of his save. The file isn't for editing by hand, and a changed one is refused. He reads
+all of a file before he judges it, so naming a huge one by mistake takes time and memory.
+
+Each word has a file in src/stock/, and a new one needs a file there and an entry in src/stock.stet.
+A saved ride knows a sense by its position, so a new sense goes last.
+
+## What he gets wrong
 He goes by cue words, so if you range over a word's senses, expect to correct about two guesses in
 five. Once you've corrected a line, he takes a line much like it your way. He judges that only by
 the words that they share, so he can misjudge a line: "I will not let it fall" follows a correction
 of "I will not let you fall", and "Never let me fall" doesn't.
 
-His lines are hand-written patterns, fitted around your images. He keeps your hyphens and the
-capitals of your names, but he may still pick an odd image, such as "the fastest". He knows a name
-only by a capital in the middle of a sentence, so at the start of one, Daisy becomes "the daisy" and
-New York just "York". Quoted speech doesn't start a sentence, so from `She said, "The river is high"`
-he borrows "The river", capital and all.
+His lines are hand-written patterns, fitted around your images. He borrows a hyphenated word, or
+names that stand together, whole or not at all, but he may still pick an odd image, such as "the
+fastest". He knows a name only by a capital in the middle of a sentence, which has its limits:
+- At the start of a sentence, Daisy becomes "the daisy", New York "York" and Mrs. Woods "Woods".
+- Any period ends a sentence, but for that of Mr., Mrs., Ms., Dr. or St. So John F. Kennedy becomes
+  "John F", the U.S. "the U", and Prof. Smith "Prof".
+- A word in lower case parts two names, as in "the Statue of Liberty" or "Omar al-Rashid". He takes
+  "I" for you, so Elizabeth I becomes "Elizabeth".
+- Quoted speech doesn't start a sentence, so from `She said, "The river is high"` he borrows "The
+  river", capital and all.
+
+He follows your style only in part. A name that opens his line may gain a capital, so eBay becomes
+"EBay". Even if you leave capitals off, he keeps one for "I", for "Grandma" and the like, and where
+he opens with a quotation. He lowers only an image's "my" or "the" and its last word, so in a line of
+capitals, "MY RUSTY GATE" gives "my RUSTY gate". He leaves off his period only if your line ends in
+a letter, and not in a closing quote or an emoji.
 
 He can't tell an owner's 's from that of "is" or "has", so after 's he borrows only a name, or a noun
 that he knows. He passes over "Tom's tuba" along with "Tom's asleep", and takes "Tom's home" for a
@@ -62,9 +83,6 @@ place even if you meant that Tom is home. His verbs agree with the nouns on his 
 that feet, teeth and people are plural, and that news, canvas, gas, lens, atlas and a name after Mr.,
 Mrs., Ms., Dr. or St. are singular. For other nouns he goes by the ending, so he'll write "the cattle
 is", "the cosmos are" and "Miss Woods are".
-
-Each word has a file in src/stock/, and a new one needs a file there and an entry in src/stock.stet.
-A saved ride knows a sense by its position, so a new sense goes last.
 
 ## What's proved
 - Each stanza takes the end words of the one before in the sestina's spiral, and the envoi has all
@@ -83,6 +101,9 @@ A saved ride knows a sense by its position, so a new sense goes last.
 - His image is one that he found in your last three lines that had any, or else something around
   the carousel. The noun of an image that he finds is never one of the six words. Finding and wording
   images, and knowing a word by its endings, are only tested.
+- No image that he finds begins or ends between two words that he has read as joined by a hyphen, or
+  as names that stand together. Reading your line that way, and copying out the words with their
+  hyphens and apostrophes, are only tested.
 - A correction changes that one guess in a line of yours, and nothing else in the poem. If you name
   a listed sense, that sense then counts as used. A sense in your own words uses up none of his, even
   if it means the same as one. Working out which line and sense `/meant` names is only tested.
@@ -105,6 +126,9 @@ A saved ride knows a sense by its position, so a new sense goes last.
 - A save that works puts that name in use. One that fails leaves the name in use as it was, or leaves
   none if he found the file changed. That he saves after every change, and what a save leaves on the
   disk, are only tested.
+- When he sees you off with a file in use, he has just found the whole ride in it, or saved it there,
+  or else his parting line starts `Not saved:`. That `/quit`, Ctrl-D and Ctrl-C all get that far, that
+  the line is printed last, and that he saves whenever he can, are only tested.
 - While no file is in use, a save can't write over any file. Once one is in use, it's only tested
   that he refuses a name that's taken, and leaves alone a file that something else has changed.
 - `--print` changes no file and doesn't ask for input, and opening a ride changes no file.
@@ -114,10 +138,11 @@ A saved ride knows a sense by its position, so a new sense goes last.
   crash.
 
 ## What's only tested
-Besides what's named above: the guesses from cues, which sense he takes once all are used, the order
-of the envoi's words, the picking of the six words, that each way of leaving gives you the poem, and
-all that's printed, including the prompts and the journeys. Only a reader can tell whether a pattern
-says the sense that it's filed under. The tests check that his own cues would take it that way.
+Besides what's named above: the guesses from cues, which sense he takes once all are used, what he
+borrows after 's, the number of his verbs, the order of the envoi's words, the picking of the six
+words, that each way of leaving gives you the poem, and all that's printed, including the prompts and
+the journeys. Only a reader can tell whether a pattern says the sense that it's filed under. The tests
+check that his own cues would take it that way.
 
 Random rides with corrections, typing mistakes, undos and lines sent back are compared with a
 separate model of the rules, in src/model.tests. It checks each prompt, each reply to a correction,
@@ -128,4 +153,5 @@ One seed's lines and one saved file, both from before `/again`, are pinned by te
 In those rides, a twin is saved and resumed before every line, and has to give the same answers.
 src/saving.tests runs the whole program on a simulated disk, with kills, power cuts and disk errors
 during a save, Ctrl-C at each step of one, and three terminals that save at once. test/saving.py
-kills it on a real disk. The refusal of bad files is tested on every cut and changed byte of a sample.
+kills it on a real disk, and pastes his parting command into a shell. Leaving is tested after random
+mishaps to the file, and the refusal of bad files on every cut and changed byte of a sample.
