@@ -223,6 +223,11 @@ test "wherever an owner stands, he borrows it with its apostrophe or not at all"
   }
 }
 
+test "an owner keeps its apostrophe in a quotation that runs on to another line" {
+  image: Text = each("James' Ford", "my boss' car")
+  expect phrases("I said, 'I drove {image} in") == [image]
+}
+
 test "a closing quote isn't an owner's apostrophe" {
   expect phrases("I sang 'Yellow Roses' all day") == ["Yellow Roses"]
   expect phrases("the 'glass' door") == ["the glass door"]
