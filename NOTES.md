@@ -86,7 +86,8 @@
   them, or a small word is at either end, as in "father-to-be" or "Doctor Who". Will, May and an
   opening "The" or "My" don't count as small. He leaves out "well-worn" from "the well-worn path".
 - An apostrophe after a last s, x or z makes an owner, as in "James' Ford", unless it's needed to
-  close a quotation. He borrows an owner only with its apostrophe and what it owns.
+  close a quotation. He borrows an owner only with its apostrophe and what it owns. Between two
+  words that he borrows, he keeps a doubtful one too, unless the word stands alone in quotes.
 - A journey quotes each end word with the two words before it, and any hyphens between them. So it
   may begin inside a hyphenated word.
 - He follows the writer in leaving off capitals and periods, but has a capital after a finished

@@ -73,9 +73,8 @@ fastest". He knows a name only by a capital in the middle of a sentence, which h
 
 He follows your style only in part. A name that opens his line may gain a capital, so eBay becomes
 "EBay". Even if you leave capitals off, he keeps one for "I", for "Grandma" and the like, and where
-he opens with a quotation. He lowers only an image's "my" or "the" and its last word, so in a line of
-capitals, "MY RUSTY GATE" gives "my RUSTY gate". He leaves off his period only if your line ends in
-a letter, and not in a closing quote or an emoji.
+he opens with a quotation. In a line of capitals, "MY RUSTY GATE" gives "my RUSTY gate". He leaves off
+his period only if your line ends in a letter, and not in a closing quote or an emoji.
 
 He can't tell an owner's 's from that of "is" or "has", so after 's he borrows only a name, or a noun
 that he knows. He passes over "Tom's tuba" along with "Tom's asleep", and takes "Tom's home" for a

@@ -97,7 +97,7 @@ fn as_seen(line: Str) -> Text {
 }
 
 // A word as it was written. Its joint comes between it and the word before: a space, a hyphen or a
-// title's period. A bare owner has an apostrophe after its text, as in "James' Ford".
+// title's period, with any owner's apostrophe. In "James' Ford", James is a bare owner.
 pub data Token { joint: Text, text: Text, is_name: Bool, is_bare_owner: Bool }
 
 // The words of a line, in the parts that its punctuation marks divide it into. A word with a
@@ -115,8 +115,15 @@ pub fn clauses(line: Str) -> List<List<Token>> {
     marks = if follows_title or is_hyphen(gap) { List<Char>() } else { gap.char_list() }
     if at == 0 or not marks.all(c => is_in_clause(c)) { found.push([]) }
     opens_sentence = at == 0 or marks.any(c => c is '.' | '!' | '?')
+
+    // A quotation may run on to another line, so a doubtful apostrophe is kept, unless it closes a
+    // quotation of one word.
+    has_apostrophe = at > 0
+      and written[at - 1].could_own()
+      and (owners.has(at - 1) or not written[at - 1].opens_quotation())
+    space = if has_apostrophe { "' " } else { " " }
     found[found.size - 1].push(Token {
-      joint: if follows_title { ". " } else if is_hyphen(gap) { gap } else { " " },
+      joint: if follows_title { ". " } else if is_hyphen(gap) { gap } else { space },
       text: word,
       is_name: has_lower and not opens_sentence and unicode.lower(word) != word,
       is_bare_owner: owners.has(at),
@@ -131,17 +138,10 @@ pub fn clauses(line: Str) -> List<List<Token>> {
 fn bare_owners(written: [Piece]) -> Set<Int> {
   var found = Set<Int>(), is_quoting = false, closer: Int? = none
   for at, piece in written {
-    if (piece.gap.ends_with("'") or piece.gap.ends_with("‘"))
-        and not clipped_words.has(piece.word.lower_ascii())
-        and piece.word.get(0) is not some('0'..='9') {
-      (is_quoting, closer) = (true, none)
-    }
-
+    if piece.opens_quotation() { (is_quoting, closer) = (true, none) }
     (_, past_stops) = unicode.split_prefix_where(piece.rest, c => c is '.' | ',' | '!' | '?')
     if not past_stops.starts_with("'") { continue }
-    could_own =
-      piece.rest.starts_with("'") and piece.word.last_bytes(1).lower_ascii() is "s" | "x" | "z"
-    if not could_own {
+    if not piece.could_own() {
       if closer.take() is some(owner) { found.add(owner) }
     } else if is_quoting {
       closer = at
@@ -153,6 +153,16 @@ fn bare_owners(written: [Piece]) -> Set<Int> {
   }
 
   found
+}
+
+fn Piece.opens_quotation(self) -> Bool {
+  (@gap.ends_with("'") or @gap.ends_with("‘"))
+    and not clipped_words.has(@word.lower_ascii())
+    and @word.get(0) is not some('0'..='9')
+}
+
+fn Piece.could_own(self) -> Bool {
+  @rest.starts_with("'") and @word.last_bytes(1).lower_ascii() is "s" | "x" | "z"
 }
 
 // Whether what comes between two words makes one word of them, as in "half-moon" or

@@ -293,13 +293,7 @@ fn Clause.with_lead(self, first: Int, last: Int) -> Text {
 // These words, joined as the writer joined them. All but the noun are as they were written.
 fn Clause.quote(self, first: Int, last: Int) -> Text {
   var text = ""
-  for at in first..last {
-    text.add(@tokens[at].text)
-
-    // A hyphen comes with any apostrophe that's beside it.
-    if @tokens[at].is_bare_owner and not @follows_hyphen(at + 1) { text.add("'") }
-    text.add(@tokens[at + 1].joint)
-  }
+  for at in first..last { text.add("{@tokens[at].text}{@tokens[at + 1].joint}") }
 
   text + @spelling(last)
 }
