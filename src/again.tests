@@ -1,23 +1,10 @@
 // Sending back a line of the operator's.
-import random
 import ./english
 import ./form
 import ./page
 import ./ride { Ride }
 import ./ride_file
-import ./stock
-
-const whole_poem: Str = embed "../test/poem.txt"
-const grandad = "My grandad mended it with one new spring"
-const goat = "She tied her goat to a crooked post"
-const apples = "The apples ripen in the fall"
-
-fn ride_after(lines: [Str], seed: Int) -> Ride {
-  var riding = Ride(stock.words[..6], random.new(seed))
-  for line in lines { _ = riding.hear(line) }
-
-  riding
-}
+import ./samples { apples, goat, grandad, needed, ride_after, writers_lines }
 
 fn text_of(riding: Ride, number: Int) -> Text { riding.so_far.lines[number - 1].text }
 
@@ -95,7 +82,7 @@ test "an /again that's refused changes nothing, not even his later answers" (see
 }
 
 test "/help lists /again, which takes any capitals, and space or zeros before its number" {
-  var riding = ride_after([grandad, goat], 1)
+  var riding = ride_after([grandad, goat])
   expect riding.hear("/help").contains("\n  /again ")
   typed: Text = each("/AGAIN 2", "/again   2", "/again \u{a0}2", "/again {"0".repeat(30)}2")
   expect riding.hear(typed).starts_with("Let me try line 2 again.\n")
@@ -106,7 +93,7 @@ fn ride_with_no_repeats(seed: Int) -> Ride {
   var riding = ride_after([], seed)
   for at in 0..form.line_count by 2 {
     before = copy riding.so_far
-    _ = riding.hear("a window in {form.seats(at).map(seat => before.words[seat].name).join(" ")}")
+    _ = riding.hear("a window in {needed(riding)}")
     for seat in form.seats(at) {
       _ = riding.hear("/meant {before.words[seat].senses[before.unused_senses(seat)[0]].name}")
     }
@@ -129,7 +116,7 @@ test "if any other sense would be a repeat, he says the same one in other words"
 }
 
 test "when he keeps the sense, he changes more than the image" {
-  var riding = ride_after(whole_poem.lines()[1..], 5)
+  var riding = ride_after(writers_lines, 5)
   expect text_of(riding, 32) == "I pledge the slow train my hand, and give my ring."
   expect riding.hear("/again 32").ends_with("means: a band for the finger.")
   expect not text_of(riding, 32).contains("pledge")

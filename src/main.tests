@@ -2,10 +2,7 @@
 import system { FakeEnv, FakeLog, FakeStdout }
 import tasks
 import server/scenarios { HostProcess, becomes_true, run_command, start_command }
-import ./stock
-
-const whole_poem: [u8] = embed "../test/poem.txt"
-const six = "spring light post ring fall bank\n"
+import ./samples { grandad, ride_after, six, whole_poem, writers_lines }
 
 fn play(input: [u8], arguments: Str = "--seed 1") -> Text {
   result = run_command(arguments, input: input)
@@ -22,10 +19,10 @@ fn final_poem(output: Str) -> List<Text> {
 
 test "a whole ride prints the writer's lines as typed, and every word's journey" with scenarios {
   scenarios.run(main, autostart: false, () => {
-    output = play(concat([whole_poem, "\n"]))
+    output = play("{whole_poem}\n")
     lines = final_poem(output)
     expect lines.size == 39
-    for turn, typed in whole_poem.utf8_lossy().lines()[1..] { expect lines[2 * turn] == typed }
+    for turn, typed in writers_lines { expect lines[2 * turn] == typed }
 
     expect output.count("rode 7 times") == 6
   })
@@ -68,7 +65,7 @@ test "seed 5 gives the lines that it always has" with scenarios {
 test "a line that's refused costs nothing" with scenarios {
   scenarios.run(main, autostart: false, () => {
     junk: List<u8> = [0xff, '\n']
-    output = play(concat([six, "O\tspring\nmy posts\n\n\u{1b}[2J post\n", junk, "a post\n"]))
+    output = play(concat(["{six}\nO\tspring\nmy posts\n\n\u{1b}[2J post\n", junk, "a post\n"]))
     expect output.contains("Not quite: the last word has to be exactly \"post\".")
     expect output.count("I can't read that.") == 2 and not output.contains("\u{1b}")
     lines = final_poem(output)
@@ -78,7 +75,7 @@ test "a line that's refused costs nothing" with scenarios {
 
 test "leaving before the first line prints no poem" with scenarios {
   scenarios.run(main, autostart: false, () => {
-    for input in ["", "post\n", six] { expect not play(input).contains("JOURNEYS") }
+    for input in ["", "post\n", "{six}\n"] { expect not play(input).contains("JOURNEYS") }
 
     expect play("walrus\n").contains("I have no \"walrus\" in stock. Try that line again.")
     expect run_command("--seed x").exit_code == 2
@@ -87,21 +84,20 @@ test "leaving before the first line prints no poem" with scenarios {
 
 test "/quit hands over what has been written, with its corrections" with scenarios {
   scenarios.run(main, autostart: false, () => {
-    output = play("{six}O spring\n/meant water\n/quit\na post\n")
+    output = play("{six}\nO spring\n/meant water\n/quit\na post\n")
     expect final_poem(output).size == 2
     expect output.contains("water rising from the ground (as you told me)")
-    expect not play("/help\n/quit\n{six}").contains("Stanza 1")
+    expect not play("/help\n/quit\n{six}\n").contains("Stanza 1")
   })
 }
 
 test "main prints each prompt and each reply whole, and then the poem" with scenarios {
   scenarios.run(main, autostart: false, () => {
-    var riding = Ride(stock.words[..6], random.new(1)), expected = ""
-    lines = whole_poem.utf8_lossy().lines().map(line => copy line)
-    typed = lines[1..3] + ["/meant job", "oops", "/poem"] + lines[3..] + [""]
+    var riding = ride_after([]), expected = ""
+    typed = writers_lines[..2] + ["/meant job", "oops", "/poem"] + writers_lines[2..] + [""]
     for line in typed { expected.add("{riding.prompt()}\n{riding.hear(line)}\n\n") }
 
-    expect play("{six}{typed.join("\n")}\n").cut_text("{ride.help}\n\n").1
+    expect play("{six}\n{typed.join("\n")}\n").cut_text("{ride.help}\n\n").1
       == "{expected}{page.souvenir(riding.so_far)}\n"
   })
 }
@@ -109,7 +105,7 @@ test "main prints each prompt and each reply whole, and then the poem" with scen
 test "space around a line or a command doesn't count, and space inside a line is kept"
     with scenarios {
   scenarios.run(main, autostart: false, () => {
-    output = play("/poem\n{six}  O   spring \r\na post\n /undo \n")
+    output = play("/poem\n{six}\n  O   spring \r\na post\n /undo \n")
     expect output.contains("Pick your six words first")
     expect final_poem(output).size == 2 and output.contains("\n    O   spring\n")
   })
@@ -118,7 +114,7 @@ test "space around a line or a command doesn't count, and space inside a line is
 test "a line keeps its quotes, dashes, accents and invisible characters" with scenarios {
   scenarios.run(main, autostart: false, () => {
     typed = "“It’s cafe\u{301}—café—wea\u{ad}ther”… 'O' SPRING \u{2764}\u{fe0f}"
-    expect final_poem(play("{six}{typed}\n"))[0] == typed
+    expect final_poem(play("{six}\n{typed}\n"))[0] == typed
   })
 }
 
@@ -142,7 +138,7 @@ test "input that fails in the middle of a ride still ends with the poem"
       Log = FakeLog {},
       Console, Stdout = FakeStdout {},
       Signals = sockets.FakeSignals.new() {
-  with Stdin = HangingUp { input: concat([six, "O spring\n"]) } { expect main() == 2 }
+  with Stdin = HangingUp { input: concat(["{six}\nO spring\n"]) } { expect main() == 2 }
   expect final_poem(Stdout.out.utf8_lossy()).first() == "O spring"
 }
 
@@ -162,16 +158,15 @@ fn interrupt(app: HostProcess) -> Text {
 
 test "Ctrl-C hands over the poem, without a half-typed line" with scenarios {
   scenarios.run(main, autostart: false, () => {
-    typed = "My grandad mended it with one new spring"
-    output = interrupt(start_typing("{six}{typed}\nhalf a li", "Line 3 is yours"))
+    output = interrupt(start_typing("{six}\n{grandad}\nhalf a li", "Line 3 is yours"))
     lines = final_poem(output)
-    expect lines.size == 2 and lines[0] == typed and output.contains("BANK never got its turn.")
+    expect lines.size == 2 and lines[0] == grandad and output.contains("BANK never got its turn.")
   })
 }
 
 test "Ctrl-C before the first line just stops" with scenarios {
   scenarios.run(main, autostart: false, () => {
-    for (keys, prompt) in [("post\n", "So far: post."), (six, "Line 1 is yours")] {
+    for (keys, prompt) in [("post\n", "So far: post."), ("{six}\n", "Line 1 is yours")] {
       app = start_typing(keys, prompt)
       shown = app.stdout()
       expect interrupt(app) == shown
@@ -190,8 +185,7 @@ test "however and whenever the writer leaves, all that follows is the poem so fa
   has_terminal: Bool,
 ) with scenarios {
   scenarios.run(main, autostart: false, () => {
-    lines = whole_poem.utf8_lossy().lines()[1..].map(line => copy line)
-    var typed = copy lines[..turns]
+    var typed = copy writers_lines[..turns]
     match aside {
       :nothing => {}
       :undo => typed.push("/undo")
@@ -199,9 +193,9 @@ test "however and whenever the writer leaves, all that follows is the poem so fa
       :mistype => typed.push("oops")
     }
 
-    var riding = Ride(stock.words[..6], random.new(1)), shown = ""
+    var riding = ride_after([]), shown = ""
     app = start_command("--seed 1", has_terminal: has_terminal)
-    app.type_text(six)
+    app.type_text("{six}\n")
     for line in typed {
       shown.add("{riding.prompt()}\n{riding.hear(line)}\n\n")
       app.type_text("{line}\n")
@@ -224,7 +218,7 @@ test "however and whenever the writer leaves, all that follows is the poem so fa
       :ctrl_d => app.close_input()
       :ctrl_c => {
         // This is the next line of the poem, but for its Enter.
-        app.type_text(lines.get(riding.so_far.lines.size.ceil_div(2)) else "")
+        app.type_text(writers_lines.get(riding.so_far.lines.size.ceil_div(2)) else "")
         _ = tasks.sleep(10ms)
         app.signal(:int)
 

@@ -1,21 +1,14 @@
 import ./dictionary { Word }
+import ./samples { apples, goat, grandad, hear_all, needed, pass_turns, ride_after }
 import ./stock
-
-fn new_ride(seed: Int) -> Ride { Ride(stock.words[..6], random.new(seed)) }
-
-// The words that the writer's next line needs.
-fn Ride.needed(self) -> Text {
-  form.seats(@so_far.lines.size).map(seat => @so_far.words[seat].name).join(" ")
-}
 
 test "after a correction, the operator leaves that sense alone and may use the wrong guess" {
   var heard = Set<Text>()
   for seed in 0..60 {
-    var riding = new_ride(seed)
+    var riding = ride_after([], seed)
     expect riding.hear("April, and spring").contains("to mean: the season after winter.")
     expect riding.hear("/meant coil") == "Thank you. In line 1, \"spring\" means: a coil of metal."
-    for _ in 0..3 { _ = riding.hear(riding.needed()) }
-
+    pass_turns(edit riding, 3)
     heard.add(page.gloss(riding.so_far, 0, riding.so_far.lines[7].uses[0].meaning))
   }
 
@@ -23,9 +16,8 @@ test "after a correction, the operator leaves that sense alone and may use the w
 }
 
 test "the last line can still be corrected" {
-  var riding = new_ride(1)
-  for _ in 0..20 { _ = riding.hear(riding.needed()) }
-
+  var riding = ride_after([])
+  pass_turns(edit riding, 20)
   expect riding.hear("/meant trap").starts_with("Thank you. In line 39")
   expect riding.hear("one more spring") == "The poem has all its lines." and not riding.is_over
   _ = riding.hear("")
@@ -33,7 +25,7 @@ test "the last line can still be corrected" {
 }
 
 test "/undo takes back a turn, with the senses that it used" {
-  var riding = new_ride(1)
+  var riding = ride_after([])
   expect riding.hear("/undo") == "There's nothing to take back."
   _ = riding.hear("April, and spring")
   before = riding.so_far
@@ -43,14 +35,12 @@ test "/undo takes back a turn, with the senses that it used" {
   expect riding.hear("/undo") == "Back we go, to line 3."
   expect riding.so_far == before
 
-  for _ in 1..20 { _ = riding.hear(riding.needed()) }
-
+  pass_turns(edit riding, 19)
   expect riding.hear("/undo") == "Back we go, to line 39."
 }
 
 test "/senses explains a word, and /poem numbers the lines" {
-  var riding = new_ride(1)
-  _ = riding.hear("April, and spring")
+  var riding = ride_after(["April, and spring"])
   expect riding.hear("/senses").starts_with("POST\n  mail        the mail\n")
   expect riding.hear("/senses Spring").contains("the season after winter (line 1)\n")
   expect riding.hear("/senses walrus") == "\"walrus\" isn't one of our six."
@@ -59,35 +49,29 @@ test "/senses explains a word, and /poem numbers the lines" {
 }
 
 test "the prompt names the stanza's order, the line's words and their unused senses" {
-  var riding = new_ride(1)
-  for _ in 0..3 { _ = riding.hear(riding.needed()) }
-
+  var riding = ride_after([])
+  pass_turns(edit riding, 3)
   expect riding.prompt().starts_with("""
     ~ Stanza 2 of 6: bank, spring, fall, light, ring, post ~
     To keep this ride, type /save and a file name.
     Line 7 is yours. End on BANK.
     Unused senses of bank:
     """)
-  for _ in 3..19 { _ = riding.hear(riding.needed()) }
-
+  pass_turns(edit riding, 16)
   expect riding.prompt().starts_with("Line 39 is yours. Use BANK, and end on SPRING.\n")
 }
 
 test "a line that's refused is told which word it lacks" {
-  var riding = new_ride(1)
-  for _ in 0..18 { _ = riding.hear(riding.needed()) }
-
+  var riding = ride_after([])
+  pass_turns(edit riding, 18)
   expect riding.hear("the fall of light") == "Not quite: the last word has to be exactly \"fall\"."
   expect riding.hear("only the fall") == "Not quite: this line needs \"light\" in it too."
 }
 
 // Writes the first 22 lines, and returns the ride at the writer's second "spring".
 fn back_at_spring(first_line: Str, correction: Str) -> Ride {
-  var riding = new_ride(1)
-  _ = riding.hear(first_line)
-  _ = riding.hear(correction)
-  for _ in 1..11 { _ = riding.hear(riding.needed()) }
-
+  var riding = ride_after([first_line, correction])
+  pass_turns(edit riding, 10)
   riding
 }
 
@@ -106,8 +90,7 @@ test "a line that's only half the same is guessed afresh" {
 test "he never borrows one of the six words, though he would borrow another of the stock" (
   seed: Int,
 ) {
-  var riding = new_ride(seed)
-  _ = riding.hear("The ring in the Post, a bank in spring")
+  var riding = ride_after(["The ring in the Post, a bank in spring"], seed)
   expect riding.so_far.lines[1].borrowed is some("horse" | "fairground" | "ticket" | "organ")
   _ = riding.hear("The note in the post")
   expect riding.so_far.lines[3].borrowed == "note"
@@ -120,7 +103,7 @@ fn ride_with(words: [Text], seed: Int) {
   for turn in 0..20 {
     odd = words[turn % words.size]
     leads: List<Text> = ["The", "A word to", "My {odd}", "At {odd}'s"]
-    typed = "{leads[rng.below(4)]} {odd} in {riding.needed()}"
+    typed = "{leads[rng.below(4)]} {odd} in {needed(riding)}"
     _ = riding.hear(typed)
     expect riding.so_far.lines[2 * turn].text == typed
   }
@@ -146,18 +129,17 @@ fn headings(reply: Str) -> Text {
 }
 
 test "/meant and /senses alone list the senses of the right words, in the envoi too" {
-  var riding = new_ride(1)
-  for _ in 0..19 { _ = riding.hear(riding.needed()) }
-
+  var riding = ride_after([])
+  pass_turns(edit riding, 19)
   expect headings(riding.hear("/meant")) == "LIGHT FALL"
   expect headings(riding.hear("/senses")) == "BANK SPRING"
-  _ = riding.hear(riding.needed())
+  pass_turns(edit riding, 1)
   expect headings(riding.hear("/senses")) == "SPRING LIGHT POST RING FALL BANK"
   expect riding.hear("/help") == help
 }
 
 test "he says how to correct him on the first line, and whenever he has only a hunch" {
-  var riding = new_ride(1)
+  var riding = ride_after([])
   expect riding.hear("April, and spring").contains("type /meant")
   expect not riding.hear("a letter in the post").contains("type /meant")
   reply = riding.hear("O fall")
@@ -165,7 +147,7 @@ test "he says how to correct him on the first line, and whenever he has only a h
 }
 
 test "if a line has its end word twice, the later is guessed at and quoted" {
-  var riding = new_ride(1)
+  var riding = ride_after([])
   expect riding.hear("In spring the cat is about to spring").contains("to mean: to jump suddenly.")
   expect page.journey(riding.so_far, 0).contains("...about to spring")
 }
@@ -173,17 +155,15 @@ test "if a line has its end word twice, the later is guessed at and quoted" {
 test "a ride goes on when its words run out of senses" (seed: Int) {
   words = stock.words[..6].map(word => Word { name: word.name, senses: word.senses[..1] })
   var riding = Ride(words, random.new(seed))
-  for _ in 0..4 { _ = riding.hear(riding.needed()) }
-
+  pass_turns(edit riding, 4)
   expect riding.prompt() == "Line 9 is yours. End on FALL."
   expect riding.hear("/meant 1 \"a pony\"") == "Thank you. In line 1, \"spring\" means: a pony."
-  for _ in 4..20 { _ = riding.hear(riding.needed()) }
-
+  pass_turns(edit riding, 16)
   expect riding.so_far.is_finished()
 }
 
 test "a character that can't be seen neither hides an end word nor makes one" {
-  var riding = new_ride(1)
+  var riding = ride_after([])
   expect riding.hear("my off\u{ad}spring").starts_with("Not quite")
   typed: Text = each("O spring \u{2764}\u{fe0f}", "O spring\u{203c}\u{fe0f}", "O spr\u{ad}ing")
   _ = riding.hear(typed)
@@ -203,18 +183,15 @@ fn Ride.follow_advice(edit self, reply: Str) -> Text {
 }
 
 test "his advice on an earlier line corrects that line, and not the last" {
-  var riding = new_ride(1)
-  _ = riding.hear("April, and spring")
-  _ = riding.hear("a letter in the post")
+  var riding = ride_after(["April, and spring", "a letter in the post"])
   advice = riding.hear(each("/meant 1", "/meant spring pony"))
   expect riding.follow_advice(advice).lines()[0]
     == "Thank you. In line 1, \"spring\" means: a racehorse's name."
 }
 
 test "wherever he advises a command, it reaches the word that the writer asked about" {
-  var riding = new_ride(1)
-  for _ in 0..each(1, 7, 19, 20) { _ = riding.hear(riding.needed()) }
-
+  var riding = ride_after([])
+  pass_turns(edit riding, each(1, 7, 19, 20))
   for at, line in riding.so_far.lines {
     if form.author(at) is :operator { continue }
     for position, use in line.uses {
@@ -231,93 +208,80 @@ test "wherever he advises a command, it reaches the word that the writer asked a
   }
 }
 
-const with_typo = "My grandad mended it with one new spring"
+// The line about grandad, with its spelling mended.
 const mended = "My granddad mended it with one new spring"
-
-// Types each line, and returns the reply to the last.
-fn Ride.hear_all(edit self, lines: [Str]) -> Text {
-  var reply = ""
-  for line in lines { reply = @hear(line) }
-
-  reply
-}
 
 fn takes_spring_as(reply: Str, gloss: Str) -> Bool {
   reply.starts_with("      I take your \"spring\" to mean: {gloss}.\n")
 }
 
 test "he remembers a correction when its line is taken back and mended" (seed: Int) {
-  var riding = new_ride(seed)
-  _ = riding.hear_all([with_typo, "/meant coil", "/undo"])
+  var riding = ride_after([grandad, "/meant coil", "/undo"], seed)
   expect riding.prompt().ends_with("spring: season, coil, water, leap, bounce, arise, trap")
   expect takes_spring_as(riding.hear(mended), "a coil of metal")
-  _ = riding.hear_all([
-    "She tied her goat to a crooked post",
-    "The apples ripen in the fall",
-    "We had a picnic on the bank",
-  ])
-
+  _ = hear_all(edit riding, [goat, apples, "We had a picnic on the bank"])
   expect page.gloss(riding.so_far, 0, riding.so_far.lines[7].uses[0].meaning) != "a coil of metal"
 }
 
 test "of two corrected lines that were taken back, the later decides" {
-  var riding = new_ride(1)
-  _ = riding.hear_all([with_typo, "/meant coil", "/undo", mended, "/meant \"a pony's name\""])
-  for line in [with_typo, mended] {
-    expect takes_spring_as(riding.hear_all(["/undo", line]), "a pony's name")
+  var riding = ride_after([grandad, "/meant coil", "/undo", mended, "/meant \"a pony's name\""])
+  for line in [grandad, mended] {
+    expect takes_spring_as(hear_all(edit riding, ["/undo", line]), "a pony's name")
   }
 }
 
 test "the line that was typed last decides, whichever was corrected or taken back last" {
-  var riding = back_at_spring(with_typo, "/meant coil")
-  _ = riding.hear_all([mended, "/meant trap", "/meant 1 water"])
+  var riding = back_at_spring(grandad, "/meant coil")
+  _ = hear_all(edit riding, [mended, "/meant trap", "/meant 1 water"])
   for _ in 0..each(1, 12) { _ = riding.hear("/undo") }
 
-  expect takes_spring_as(riding.hear(with_typo), "to set off a trap or a surprise")
+  expect takes_spring_as(riding.hear(grandad), "to set off a trap or a surprise")
 }
 
 test "a correction reaches a line of small words that nearly repeats it" {
   var words = stock.words[..6].map(word => copy word)
   words.swap(0, 4)
   var riding = Ride(words, random.new(1))
-  _ = riding.hear_all(["I will not let you fall", "/meant love"])
+  _ = hear_all(edit riding, ["I will not let you fall", "/meant love"])
   love = page.gloss(riding.so_far, 0, riding.so_far.lines[0].uses[0].meaning)
   for line in [
     "And I will not let you fall",
     "I will never let you fall",
     "Darling, I will not let you fall",
   ] {
-    expect riding.hear_all(["/undo", line])
+    expect hear_all(edit riding, ["/undo", line])
       .starts_with("      I take your \"fall\" to mean: {love}.\n")
   }
 
-  _ = riding.hear_all(["/undo", "I will see you in the fall"])
+  _ = hear_all(edit riding, ["/undo", "I will see you in the fall"])
   expect riding.so_far.lines[0].uses[0].meaning is :listed(sense)
     and words[0].senses[sense].name == "autumn"
 }
 
 test "one shared word doesn't carry a correction to another line" {
-  var riding = new_ride(1)
-  _ = riding.hear_all(["The old clock in the garden shed had lost its spring", "/meant coil"])
+  var riding = ride_after(["The old clock in the garden shed had lost its spring", "/meant coil"])
   (line, gloss) = each(
     ("And now in the garden it is spring", "the season after winter"),
     ("The old clock had lost its spring", "a coil of metal"),
   )
 
-  expect takes_spring_as(riding.hear_all(["/undo", line]), gloss)
+  expect takes_spring_as(hear_all(edit riding, ["/undo", line]), gloss)
 }
 
 test "a line of small words has to share more than two thirds of them" {
-  var riding = new_ride(1), untaught = new_ride(1)
-  _ = riding.hear_all(["It was his spring", "/meant coil"])
-  expect takes_spring_as(riding.hear_all(["/undo", "And it was his spring"]), "a coil of metal")
+  var riding = ride_after(["It was his spring", "/meant coil"]), untaught = ride_after([])
+  expect takes_spring_as(
+    hear_all(edit riding, ["/undo", "And it was his spring"]),
+    "a coil of metal",
+  )
   line = "It was in spring"
-  expect riding.hear_all(["/undo", line]).lines()[0] == untaught.hear(line).lines()[0]
+  expect hear_all(edit riding, ["/undo", line]).lines()[0] == untaught.hear(line).lines()[0]
 }
 
 test "a line that was taken back leaves no sense used, no image and no trace" (seed: Int) {
-  var riding = new_ride(seed)
-  reply = riding.hear_all([with_typo, "/meant coil", "/undo", "The lambs are born in early spring"])
+  var riding = ride_after([], seed)
+  reply =
+    hear_all(edit riding, [grandad, "/meant coil", "/undo", "The lambs are born in early spring"])
   expect takes_spring_as(reply, "the season after winter")
   souvenir = page.souvenir(riding.so_far)
   expect riding.so_far.lines.size == 2 and not souvenir.contains("grandad")
@@ -325,8 +289,8 @@ test "a line that was taken back leaves no sense used, no image and no trace" (s
 }
 
 test "a sense of the writer's own comes with a warning, and a listed one doesn't" {
-  var riding = new_ride(1)
-  expect riding.hear_all([with_typo, "/meant \"coiled metal\""]).lines() == [
+  var riding = ride_after([])
+  expect hear_all(edit riding, [grandad, "/meant \"coiled metal\""]).lines() == [
     "Thank you. In line 1, \"spring\" means: coiled metal.",
     "That's a sense of your own, so I may still use: season, coil, water, leap, bounce, arise, trap.",
     "If you meant one of those, type /meant 1 spring and its name.",
@@ -337,8 +301,18 @@ test "a sense of the writer's own comes with a warning, and a listed one doesn't
   expect page.unused_names(riding.so_far, 0) == "season, water, leap, bounce, arise, trap"
 }
 
+// His line 2, after this line 1.
+fn answer_to(line: Str, seed: Int) -> Text { ride_after([line], seed).so_far.lines[1].text }
+
+// His line 2 has the image, with no "the" of his own before it.
+fn expect_borrowed(line: Str, image: Str, seed: Int) {
+  answer = answer_to(line, seed)
+  expect answer.contains(image) or answer.starts_with(english.capitalize(image))
+  expect not answer.lower_ascii().contains("the {image.lower_ascii()}")
+}
+
 test "he spells a name as the writer did, and keeps a hyphen" (seed: Int) {
-  for (typed, image) in [
+  for (line, image) in [
     ("I walked with Daisy in the spring", "Daisy"),
     ("I met Robin in the spring", "Robin"),
     ("I walked beside the Thames in spring", "the Thames"),
@@ -348,39 +322,21 @@ test "he spells a name as the writer did, and keeps a hyphen" (seed: Int) {
     ("I SAW THE HORSE IN SPRING", "the horse"),
     ("We Walked Beside The River In Spring", "the river"),
   ] {
-    var riding = new_ride(seed)
-    _ = riding.hear(typed)
-    answer = riding.so_far.lines[1].text
-    expect answer.contains(image) or answer.starts_with(english.capitalize(image))
-    expect not answer.lower_ascii().contains("the {image.lower_ascii()}")
+    expect_borrowed(line, image, seed)
   }
 }
 
-// His line 2, after this line 1.
-fn answer_to(line: Str, seed: Int) -> Text {
-  var riding = new_ride(seed)
-  _ = riding.hear(line)
-  riding.so_far.lines[1].text
-}
-
-// The image is in brackets, which aren't typed.
-fn expect_borrowed(line: Str, seed: Int) {
-  image = (line.cut('[').1 else panic("no brackets")).cut(']').0
-  answer = answer_to(line.replace("[", "").replace("]", ""), seed)
-  expect answer.contains(image) or answer.starts_with(english.capitalize(image))
-}
-
 test "he borrows all of a name, or of a hyphenated word" (seed: Int) {
-  for line in [
-    "We sailed into [New York's harbor] in the spring",
-    "I borrowed [Anne-Marie's boat] last spring",
-    "We were married at [St. Mary's church] that spring",
-    "I borrowed [Uncle Bob's boat] last spring",
-    "We met [Aunt May] in the spring",
-    "We met [Will Smith] in the spring",
-    "I visit [my mother-in-law] every spring",
+  for (line, image) in [
+    ("We sailed into New York's harbor in the spring", "New York's harbor"),
+    ("I borrowed Anne-Marie's boat last spring", "Anne-Marie's boat"),
+    ("We were married at St. Mary's church that spring", "St. Mary's church"),
+    ("I borrowed Uncle Bob's boat last spring", "Uncle Bob's boat"),
+    ("We met Aunt May in the spring", "Aunt May"),
+    ("We met Will Smith in the spring", "Will Smith"),
+    ("I visit my mother-in-law every spring", "my mother-in-law"),
   ] {
-    expect_borrowed(line, seed)
+    expect_borrowed(line, image, seed)
   }
 
   answer = answer_to("I picked the forget-me-nots in the spring", seed).lower_ascii()
@@ -390,21 +346,20 @@ test "he borrows all of a name, or of a hyphenated word" (seed: Int) {
 
 test "an owner keeps its apostrophe" (seed: Int) {
   for image in ["James' Ford", "my boss' car"] {
-    expect_borrowed("I drove [{image}] last spring", seed)
+    expect_borrowed("I drove {image} last spring", image, seed)
   }
 }
 
 test "a journey's quote keeps a hyphen" {
-  var riding = new_ride(1)
-  _ = riding.hear("He found a well-hidden spring")
+  var riding = ride_after(["He found a well-hidden spring"])
   expect page.journey(riding.so_far, 0).contains("  ...well-hidden spring  ")
 }
 
 test "he doesn't take \"is\" or \"has\" for an owner" (seed: Int) {
   expect not answer_to("Tom's asleep by the spring", seed).contains("asleep")
   expect not answer_to("The sun's gone down behind the spring", seed).contains("gone")
-  expect_borrowed("[Grandpa's sofa] has lost a spring", seed)
-  expect_borrowed("I prune [my mother's roses] in the spring", seed)
+  expect_borrowed("Grandpa's sofa has lost a spring", "Grandpa's sofa", seed)
+  expect_borrowed("I prune my mother's roses in the spring", "my mother's roses", seed)
 }
 
 test "his verb agrees with feet, people, the news, a canvas and Mrs. Woods" {

@@ -1,24 +1,18 @@
 import codec
-import random
 import ./poem { Use }
-import ./samples
+import ./samples { goat, grandad, ride_after }
 
 // It has a correction of each kind, and one of a line that was taken back.
 fn sample_ride() -> Ride {
-  var riding = Ride(stock.words[..6], random.new(1))
-  for line in [
-    "My grandad mended it with one new spring",
+  ride_after([
+    grandad,
     "/meant \"a pony's name\"",
     "/undo",
     "April, and spring",
     "/meant \"a surname\"",
-    "She tied her goat to a crooked post",
+    goat,
     "/meant job",
-  ] {
-    _ = riding.hear(line)
-  }
-
-  riding
+  ])
 }
 
 fn sample_saved() -> SavedRide {
@@ -44,8 +38,7 @@ test "a ride that an earlier version saved opens, and goes on as it did there" {
   var riding = decode(codec.from_base64(early_file) else panic("it's base64"))
   expect riding.so_far.lines[1].text == "I think of my grandad, and my old heart grows light"
   expect riding.hear("/senses spring").contains("a coil of metal (line 1)\n")
-  expect riding.hear("She tied her goat to a crooked post")
-    .contains("   4  For her goat let all the steeple bells now ring\n")
+  expect riding.hear(goat).contains("   4  For her goat let all the steeple bells now ring\n")
   expect riding.hear("/again 2").starts_with("Let me try line 2 again.")
 }
 

@@ -1,6 +1,5 @@
 // Saving, resuming and printing, with the real main on a simulated machine.
 import io
-import random
 import sim
 import tasks
 import server/scenarios {
@@ -8,15 +7,9 @@ import server/scenarios {
   run_command, set_disk_fault, start_command, write_file,
 }
 import ./main
-import ./ride { Ride }
 import ./ride_file
+import ./samples { apples, goat, grandad, ride_after, six, writers_lines }
 import ./stock
-
-const whole_poem: Str = embed "../test/poem.txt"
-const six = "spring light post ring fall bank"
-const grandad = "My grandad mended it with one new spring"
-const goat = "She tied her goat to a crooked post"
-const apples = "The apples ripen in the fall"
 
 fn is_at_prompt(shown: Str) -> Bool {
   last = shown.lines().last() else return false
@@ -190,7 +183,7 @@ test "a ride that's resumed after every line is the one that's typed straight th
     with scenarios {
   scenarios.run(main.main, autostart: false, () => {
     var typed = List<Str>()
-    for turn, line in whole_poem.lines()[1..] {
+    for turn, line in writers_lines {
       if turn % 5 == 0 { typed.extend([line, "/meant \"a pony\"", "/undo"]) }
       typed.push(line)
       if turn % 7 == 1 { typed.push("/meant spring trap") }
@@ -426,7 +419,7 @@ test "if that last save fails, his last line says so, even for a finished poem" 
   scenarios.run(main.main, autostart: false, () => {
     app = fall_behind()
     if each(false, true) {
-      for line in whole_poem.lines()[4..] { _ = enter(app, line) }
+      for line in writers_lines[3..] { _ = enter(app, line) }
     }
 
     shown = leave(app, each(Exit.all))
@@ -466,17 +459,14 @@ test "whatever came before, leaving puts the whole ride in the file or ends on \
   exit: Exit,
 ) with scenarios {
   scenarios.run(main.main, autostart: false, () => {
-    lines = whole_poem.lines()[1..].map(line => copy line)
-    var twin = Ride(stock.words[..6], random.new(1)), folder = "d"
-    for line in lines[..if is_near_end { 19 } else { 0 }] { _ = twin.hear(line) }
-
+    var twin = ride_after(writers_lines[..if is_near_end { 19 } else { 0 }]), folder = "d"
     make_folder("d")
     write_file("d/ride", ride_file.encode(twin))
     app = resume("d/ride")
     for event in events {
       var typed: Text = "/poem"
       match event {
-        :write => typed = lines.get(twin.so_far.lines.size.ceil_div(2)) else "oops"
+        :write => typed = writers_lines.get(twin.so_far.lines.size.ceil_div(2)) else "oops"
         :undo => typed = "/undo"
         :correct => typed = "/meant 1 coil"
         :again => typed = "/again"
