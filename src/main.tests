@@ -3,6 +3,7 @@ import system { FakeEnv, FakeLog, FakeStdout }
 import tasks
 import server/scenarios { HostProcess, becomes_true, run_command, start_command }
 import ./samples { grandad, ride_after, six, whole_poem, writers_lines }
+import ./terminal { Exit, leave, title }
 
 fn play(input: [u8], arguments: Str = "--seed 1") -> Text {
   result = run_command(arguments, input: input)
@@ -12,7 +13,7 @@ fn play(input: [u8], arguments: Str = "--seed 1") -> Text {
 
 // The lines of the poem that's printed at the end.
 fn final_poem(output: Str) -> List<Text> {
-  after_title = output.cut_text("    Spring, Light, Post, Ring, Fall, Bank\n").1 else ""
+  after_title = output.cut_text(title).1 else ""
   rows = after_title.cut_text("THE JOURNEYS").0.lines()
   rows.filter(row => not row.is_blank()).map(row => copy row.trim())
 }
@@ -150,15 +151,9 @@ fn start_typing(keys: Str, prompt: Str) -> HostProcess {
   app
 }
 
-fn interrupt(app: HostProcess) -> Text {
-  app.signal(:int)
-  expect app.wait_for_exit(1s) == 130 and app.stderr() == ""
-  app.stdout()
-}
-
 test "Ctrl-C hands over the poem, without a half-typed line" with scenarios {
   scenarios.run(main, autostart: false, () => {
-    output = interrupt(start_typing("{six}\n{grandad}\nhalf a li", "Line 3 is yours"))
+    output = leave(start_typing("{six}\n{grandad}\nhalf a li", "Line 3 is yours"), :ctrl_c)
     lines = final_poem(output)
     expect lines.size == 2 and lines[0] == grandad and output.contains("BANK never got its turn.")
   })
@@ -167,14 +162,11 @@ test "Ctrl-C hands over the poem, without a half-typed line" with scenarios {
 test "Ctrl-C before the first line just stops" with scenarios {
   scenarios.run(main, autostart: false, () => {
     for (keys, prompt) in [("post\n", "So far: post."), ("{six}\n", "Line 1 is yours")] {
-      app = start_typing(keys, prompt)
-      shown = app.stdout()
-      expect interrupt(app) == shown
+      expect leave(start_typing(keys, prompt), :ctrl_c) == ""
     }
   })
 }
 
-type Exit = quit | ctrl_d | ctrl_c
 type Turns = Int where 0 <= it <= 20
 type Aside = nothing | undo | correct | mistype
 
@@ -203,31 +195,21 @@ test "however and whenever the writer leaves, all that follows is the poem so fa
 
     shown.add("{riding.prompt()}\n")
     expect becomes_true(1s, () => app.stdout().ends_with(shown))
-    at = app.stdout().size
     var expected = if riding.so_far.lines.is_empty() {
       ""
     } else {
       "{page.souvenir(riding.so_far)}\n"
     }
 
-    match exit {
-      :quit => {
-        app.type_text("/quit\n")
-        expected = "Mind the step.\n\n{expected}"
-      }
-      :ctrl_d => app.close_input()
-      :ctrl_c => {
-        // This is the next line of the poem, but for its Enter.
-        app.type_text(writers_lines.get(riding.so_far.lines.size.ceil_div(2)) else "")
-        _ = tasks.sleep(10ms)
-        app.signal(:int)
+    if exit is :ctrl_c {
+      // This is the next line of the poem, but for its Enter.
+      app.type_text(writers_lines.get(riding.so_far.lines.size.ceil_div(2)) else "")
+      _ = tasks.sleep(10ms)
 
-        // A terminal shows the half-typed line, so the poem needs a fresh one.
-        if has_terminal and expected != "" { expected = "\n{expected}" }
-      }
+      // A terminal shows the half-typed line, so the poem needs a fresh one.
+      if has_terminal and expected != "" { expected = "\n{expected}" }
     }
 
-    expect app.wait_for_exit(1s) == if exit is :ctrl_c { 130 } else { 0 }
-    expect app.stdout()[at..] == expected and app.stderr() == ""
+    expect leave(app, exit) == expected
   })
 }

@@ -1,5 +1,4 @@
 // Saving, resuming and printing, with the real main on a simulated machine.
-import io
 import sim
 import tasks
 import server/scenarios {
@@ -10,55 +9,10 @@ import ./main
 import ./ride_file
 import ./samples { apples, goat, grandad, ride_after, six, writers_lines }
 import ./stock
-
-fn is_at_prompt(shown: Str) -> Bool {
-  last = shown.lines().last() else return false
-  last.starts_with("Unused senses of") or last.starts_with("That's the last line!")
+import ./terminal {
+  Exit, enter, fall_behind, from_title, go_on, is_refusal, last_line, leave, make_folder, reminder,
+  rename, resume, saved_lines, sit, start_ride,
 }
-
-// Types a line, and returns all that's printed up to the end of the next prompt.
-fn enter(app: HostProcess, line: Str) -> Text {
-  at = app.stdout().size
-  app.type_text("{line}\n")
-  expect becomes_true(10s, () => is_at_prompt(app.stdout()[at..]))
-  app.stdout()[at..]
-}
-
-fn start_ride(lines: [Str]) -> HostProcess {
-  app = start_command("")
-  _ = enter(app, six)
-  for line in lines { expect not is_refusal(enter(app, line)) }
-
-  app
-}
-
-fn resume(name: Str) -> HostProcess {
-  app = start_command("--resume {name}")
-  expect becomes_true(1s, () => is_at_prompt(app.stdout()))
-  app
-}
-
-// Runs a whole sitting, which ends with its input.
-fn sit(arguments: Str, lines: [Str]) -> Text {
-  result = run_command(arguments, input: lines.map(line => "{line}\n").join(""))
-  expect result.exit_code == 0 and result.stderr == ""
-  result.stdout
-}
-
-const go_on = "To go on, start me with --resume ride\n"
-const reminder = "To keep this ride, type /save and a file name.\n"
-const title = "    Spring, Light, Post, Ring, Fall, Bank\n"
-
-fn from_title(shown: Str) -> Text { title + (shown.cut_text(title).1 else panic("no poem")) }
-
-fn is_refusal(reply: Str) -> Bool { reply.lines().any(row => row.starts_with("Not saved: ")) }
-
-fn saved_lines(name: Str) -> List<Text> {
-  contents = read_file_bytes(name) else panic("{name} is missing")
-  ride_file.decode(contents).so_far.lines.map(line => line.text)
-}
-
-fn make_folder(name: Str) { main_host().edit_disk(disk => disk.folders[name] = true) }
 
 test "each line, correction and /undo is in the file by the next prompt" with scenarios {
   scenarios.run(main.main, autostart: false, () => {
@@ -316,25 +270,6 @@ test "a bad file is named with its reason, and nothing is changed or made" with 
   })
 }
 
-table Exit | code: Int {
-  quit     | 0
-  ctrl_d   | 0
-  ctrl_c   | 130
-}
-
-// Returns what's printed from then on.
-fn leave(app: HostProcess, exit: Exit) -> Text {
-  at = app.stdout().size
-  match exit {
-    :quit => app.type_text("/quit\n")
-    :ctrl_d => app.close_input()
-    :ctrl_c => app.signal(:int)
-  }
-
-  expect app.wait_for_exit(10s) == exit.code and app.stderr() == ""
-  app.stdout()[at..].trim_prefix("Mind the step.\n\n")
-}
-
 test "every way of leaving says how to go on, even from a blank page or a removed file"
     with scenarios {
   scenarios.run(main.main, autostart: false, () => {
@@ -367,10 +302,6 @@ test "the reminder comes back as soon as the file is no longer in use" with scen
   })
 }
 
-fn rename(from: Str, to: Str) {
-  main_host().run_function(() => io.rename("./{from}", "./{to}") catch e { panic("{e}") })
-}
-
 test "while its folder is away the ride goes on, and its file isn't up to date" with scenarios {
   scenarios.run(main.main, autostart: false, () => {
     make_folder("poems")
@@ -392,18 +323,6 @@ test "while its folder is away the ride goes on, and its file isn't up to date" 
     }
   })
 }
-
-// A ride of six lines, whose file d/ride has two, and whose folder is now called away.
-fn fall_behind() -> HostProcess {
-  make_folder("d")
-  app = start_ride(["/save d/ride", grandad])
-  rename("d", "away")
-  for line in [goat, apples] { expect is_refusal(enter(app, line)) }
-
-  app
-}
-
-fn last_line(shown: Str) -> Text { shown.lines().last() else panic("nothing was printed") }
 
 test "a file that's behind is saved as the writer leaves" with scenarios {
   scenarios.run(main.main, autostart: false, () => {
