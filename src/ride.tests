@@ -1,28 +1,6 @@
 import ./dictionary { Word }
-import ./samples { apples, goat, grandad, hear_all, needed, pass_turns, ride_after }
+import ./samples { needed, pass_turns, ride_after }
 import ./stock
-
-test "after a correction, the operator leaves that sense alone and may use the wrong guess" {
-  var heard = Set<Text>()
-  for seed in 0..60 {
-    var riding = ride_after([], seed)
-    expect riding.hear("April, and spring").contains("to mean: the season after winter.")
-    expect riding.hear("/meant coil") == "Thank you. In line 1, \"spring\" means: a coil of metal."
-    pass_turns(edit riding, 3)
-    heard.add(page.gloss(riding.so_far, 0, riding.so_far.lines[7].uses[0].meaning))
-  }
-
-  expect heard.size == 6 and not heard.has("a coil of metal")
-}
-
-test "the last line can still be corrected" {
-  var riding = ride_after([])
-  pass_turns(edit riding, 20)
-  expect riding.hear("/meant trap").starts_with("Thank you. In line 39")
-  expect riding.hear("one more spring") == "The poem has all its lines." and not riding.is_over
-  _ = riding.hear("")
-  expect riding.is_over
-}
 
 test "/undo takes back a turn, with the senses that it used" {
   var riding = ride_after([])
@@ -66,25 +44,6 @@ test "a line that's refused is told which word it lacks" {
   pass_turns(edit riding, 18)
   expect riding.hear("the fall of light") == "Not quite: the last word has to be exactly \"fall\"."
   expect riding.hear("only the fall") == "Not quite: this line needs \"light\" in it too."
-}
-
-// Writes the first 22 lines, and returns the ride at the writer's second "spring".
-fn back_at_spring(first_line: Str, correction: Str) -> Ride {
-  var riding = ride_after([first_line, correction])
-  pass_turns(edit riding, 10)
-  riding
-}
-
-test "a line that mostly repeats a corrected one is taken in the corrected sense" {
-  (correction, gloss) = each(("/meant coil", "a coil of metal"), ("/meant \"a pony\"", "a pony"))
-  var riding = back_at_spring("In April I rode my Spring", correction)
-  expect riding.hear("I rode all April, on dear Spring")
-    .starts_with("      I take your \"spring\" to mean: {gloss}.\n\n")
-}
-
-test "a line that's only half the same is guessed afresh" {
-  var riding = back_at_spring("In April I rode my Spring", "/meant coil")
-  expect riding.hear("April snow, and spring").contains("to mean: the season after winter.")
 }
 
 test "he never borrows one of the six words, though he would borrow another of the stock" (
@@ -168,137 +127,6 @@ test "a character that can't be seen neither hides an end word nor makes one" {
   typed: Text = each("O spring \u{2764}\u{fe0f}", "O spring\u{203c}\u{fe0f}", "O spr\u{ad}ing")
   _ = riding.hear(typed)
   expect riding.so_far.lines.first()?.text == typed
-}
-
-test "he leaves the coil alone however the writer names it" {
-  request = each("\"coil of metal\"", "\"a coil\"", "the coil")
-  var riding = back_at_spring("April, and spring", "/meant {request}")
-  expect riding.so_far.lines[0].uses[0].meaning == :listed(1)
-  expect not riding.prompt().contains("coil")
-}
-
-// Types the command that a reply gives for a sense of the writer's own.
-fn Ride.follow_advice(edit self, reply: Str) -> Text {
-  @hear(reply.cut_text("use quotes: ").1 else panic("no advice in {reply}"))
-}
-
-test "his advice on an earlier line corrects that line, and not the last" {
-  var riding = ride_after(["April, and spring", "a letter in the post"])
-  advice = riding.hear(each("/meant 1", "/meant spring pony"))
-  expect riding.follow_advice(advice).lines()[0]
-    == "Thank you. In line 1, \"spring\" means: a racehorse's name."
-}
-
-test "wherever he advises a command, it reaches the word that the writer asked about" {
-  var riding = ride_after([])
-  pass_turns(edit riding, each(1, 7, 19, 20))
-  for at, line in riding.so_far.lines {
-    if form.author(at) is :operator { continue }
-    for position, use in line.uses {
-      name = riding.so_far.words[use.seat].name
-      for sense in ["", "walrus"] {
-        var tried = copy riding
-        advice = tried.hear("/meant {at + 1} {name} {sense}")
-        _ = tried.follow_advice(advice)
-        var expected = copy riding.so_far
-        expected.correct(at, position, :own("a racehorse's name"))
-        expect tried.so_far.lines == expected.lines
-      }
-    }
-  }
-}
-
-// The line about grandad, with its spelling mended.
-const mended = "My granddad mended it with one new spring"
-
-fn takes_spring_as(reply: Str, gloss: Str) -> Bool {
-  reply.starts_with("      I take your \"spring\" to mean: {gloss}.\n")
-}
-
-test "he remembers a correction when its line is taken back and mended" (seed: Int) {
-  var riding = ride_after([grandad, "/meant coil", "/undo"], seed)
-  expect riding.prompt().ends_with("spring: season, coil, water, leap, bounce, arise, trap")
-  expect takes_spring_as(riding.hear(mended), "a coil of metal")
-  _ = hear_all(edit riding, [goat, apples, "We had a picnic on the bank"])
-  expect page.gloss(riding.so_far, 0, riding.so_far.lines[7].uses[0].meaning) != "a coil of metal"
-}
-
-test "of two corrected lines that were taken back, the later decides" {
-  var riding = ride_after([grandad, "/meant coil", "/undo", mended, "/meant \"a pony's name\""])
-  for line in [grandad, mended] {
-    expect takes_spring_as(hear_all(edit riding, ["/undo", line]), "a pony's name")
-  }
-}
-
-test "the line that was typed last decides, whichever was corrected or taken back last" {
-  var riding = back_at_spring(grandad, "/meant coil")
-  _ = hear_all(edit riding, [mended, "/meant trap", "/meant 1 water"])
-  for _ in 0..each(1, 12) { _ = riding.hear("/undo") }
-
-  expect takes_spring_as(riding.hear(grandad), "to set off a trap or a surprise")
-}
-
-test "a correction reaches a line of small words that nearly repeats it" {
-  var words = stock.words[..6].map(word => copy word)
-  words.swap(0, 4)
-  var riding = Ride(words, random.new(1))
-  _ = hear_all(edit riding, ["I will not let you fall", "/meant love"])
-  love = page.gloss(riding.so_far, 0, riding.so_far.lines[0].uses[0].meaning)
-  for line in [
-    "And I will not let you fall",
-    "I will never let you fall",
-    "Darling, I will not let you fall",
-  ] {
-    expect hear_all(edit riding, ["/undo", line])
-      .starts_with("      I take your \"fall\" to mean: {love}.\n")
-  }
-
-  _ = hear_all(edit riding, ["/undo", "I will see you in the fall"])
-  expect riding.so_far.lines[0].uses[0].meaning is :listed(sense)
-    and words[0].senses[sense].name == "autumn"
-}
-
-test "one shared word doesn't carry a correction to another line" {
-  var riding = ride_after(["The old clock in the garden shed had lost its spring", "/meant coil"])
-  (line, gloss) = each(
-    ("And now in the garden it is spring", "the season after winter"),
-    ("The old clock had lost its spring", "a coil of metal"),
-  )
-
-  expect takes_spring_as(hear_all(edit riding, ["/undo", line]), gloss)
-}
-
-test "a line of small words has to share more than two thirds of them" {
-  var riding = ride_after(["It was his spring", "/meant coil"]), untaught = ride_after([])
-  expect takes_spring_as(
-    hear_all(edit riding, ["/undo", "And it was his spring"]),
-    "a coil of metal",
-  )
-  line = "It was in spring"
-  expect hear_all(edit riding, ["/undo", line]).lines()[0] == untaught.hear(line).lines()[0]
-}
-
-test "a line that was taken back leaves no sense used, no image and no trace" (seed: Int) {
-  var riding = ride_after([], seed)
-  reply =
-    hear_all(edit riding, [grandad, "/meant coil", "/undo", "The lambs are born in early spring"])
-  expect takes_spring_as(reply, "the season after winter")
-  souvenir = page.souvenir(riding.so_far)
-  expect riding.so_far.lines.size == 2 and not souvenir.contains("grandad")
-  expect souvenir.contains("Left for another ride: coil, water, leap, bounce, arise, trap\n")
-}
-
-test "a sense of the writer's own comes with a warning, and a listed one doesn't" {
-  var riding = ride_after([])
-  expect hear_all(edit riding, [grandad, "/meant \"coiled metal\""]).lines() == [
-    "Thank you. In line 1, \"spring\" means: coiled metal.",
-    "That's a sense of your own, so I may still use: season, coil, water, leap, bounce, arise, trap.",
-    "If you meant one of those, type /meant 1 spring and its name.",
-  ]
-
-  expect riding.hear(each("/meant 1 spring coil", "/meant \"a coil\""))
-    == "Thank you. In line 1, \"spring\" means: a coil of metal."
-  expect page.unused_names(riding.so_far, 0) == "season, water, leap, bounce, arise, trap"
 }
 
 // His line 2, after this line 1.

@@ -57,3 +57,10 @@ pub fn poem_of(line_count: Size, words: [Word] = stock.words[..6]) -> Poem {
 
   so_far
 }
+
+// Writes the first 22 lines, and returns the ride at the writer's second "spring".
+pub fn back_at_spring(first_line: Str, correction: Str) -> Ride {
+  var riding = ride_after([first_line, correction])
+  pass_turns(edit riding, 10)
+  riding
+}
