@@ -1,4 +1,4 @@
-import ./samples { poem_of }
+import ./samples { poem_of, ride_after }
 
 test "a journey lists every appearance, with corrections and repeats" {
   var so_far = poem_of(39)
@@ -76,4 +76,9 @@ test "a quote has a word and the two before it, with no marks between them but h
   (opening, dots) = each(("", ""), ("-", ""), ("one ", "..."), ("one-", "..."))
   expect lead_up("{opening}Mr{first.0}Fox{second.0}Spring-like", "spring")
     == "{dots}Mr{first.1}Fox{second.1}Spring"
+}
+
+test "a journey's quote keeps a hyphen" {
+  var riding = ride_after(["He found a well-hidden spring"])
+  expect journey(riding.so_far, 0).contains("  ...well-hidden spring  ")
 }
