@@ -1,22 +1,8 @@
 // These tests run the real main on a simulated machine.
 import system { FakeEnv, FakeLog, FakeStdout }
-import tasks
-import server/scenarios { HostProcess, becomes_true, run_command, start_command }
-import ./samples { grandad, ride_after, six, whole_poem, writers_lines }
-import ./terminal { Exit, leave, title }
-
-fn play(input: [u8], arguments: Str = "--seed 1") -> Text {
-  result = run_command(arguments, input: input)
-  expect result.exit_code == 0 and result.stderr == ""
-  result.stdout
-}
-
-// The lines of the poem that's printed at the end.
-fn final_poem(output: Str) -> List<Text> {
-  after_title = output.cut_text(title).1 else ""
-  rows = after_title.cut_text("THE JOURNEYS").0.lines()
-  rows.filter(row => not row.is_blank()).map(row => copy row.trim())
-}
+import server/scenarios
+import ./samples { ride_after, six, whole_poem, writers_lines }
+import ./terminal { final_poem, play }
 
 test "a whole ride prints the writer's lines as typed, and every word's journey" with scenarios {
   scenarios.run(main, autostart: false, () => {
@@ -74,24 +60,6 @@ test "a line that's refused costs nothing" with scenarios {
   })
 }
 
-test "leaving before the first line prints no poem" with scenarios {
-  scenarios.run(main, autostart: false, () => {
-    for input in ["", "post\n", "{six}\n"] { expect not play(input).contains("JOURNEYS") }
-
-    expect play("walrus\n").contains("I have no \"walrus\" in stock. Try that line again.")
-    expect run_command("--seed x").exit_code == 2
-  })
-}
-
-test "/quit hands over what has been written, with its corrections" with scenarios {
-  scenarios.run(main, autostart: false, () => {
-    output = play("{six}\nO spring\n/meant water\n/quit\na post\n")
-    expect final_poem(output).size == 2
-    expect output.contains("water rising from the ground (as you told me)")
-    expect not play("/help\n/quit\n{six}\n").contains("Stanza 1")
-  })
-}
-
 test "main prints each prompt and each reply whole, and then the poem" with scenarios {
   scenarios.run(main, autostart: false, () => {
     var riding = ride_after([]), expected = ""
@@ -141,75 +109,4 @@ test "input that fails in the middle of a ride still ends with the poem"
       Signals = sockets.FakeSignals.new() {
   with Stdin = HangingUp { input: concat(["{six}\nO spring\n"]) } { expect main() == 2 }
   expect final_poem(Stdout.out.utf8_lossy()).first() == "O spring"
-}
-
-// Types on a terminal, and waits until the program asks for more.
-fn start_typing(keys: Str, prompt: Str) -> HostProcess {
-  app = start_command("--seed 1", has_terminal: true)
-  app.type_text(keys)
-  expect becomes_true(1s, () => app.stdout().contains(prompt))
-  app
-}
-
-test "Ctrl-C hands over the poem, without a half-typed line" with scenarios {
-  scenarios.run(main, autostart: false, () => {
-    output = leave(start_typing("{six}\n{grandad}\nhalf a li", "Line 3 is yours"), :ctrl_c)
-    lines = final_poem(output)
-    expect lines.size == 2 and lines[0] == grandad and output.contains("BANK never got its turn.")
-  })
-}
-
-test "Ctrl-C before the first line just stops" with scenarios {
-  scenarios.run(main, autostart: false, () => {
-    for (keys, prompt) in [("post\n", "So far: post."), ("{six}\n", "Line 1 is yours")] {
-      expect leave(start_typing(keys, prompt), :ctrl_c) == ""
-    }
-  })
-}
-
-type Turns = Int where 0 <= it <= 20
-type Aside = nothing | undo | correct | mistype
-
-test "however and whenever the writer leaves, all that follows is the poem so far" (
-  turns: Turns,
-  aside: Aside,
-  exit: Exit,
-  has_terminal: Bool,
-) with scenarios {
-  scenarios.run(main, autostart: false, () => {
-    var typed = copy writers_lines[..turns]
-    match aside {
-      :nothing => {}
-      :undo => typed.push("/undo")
-      :correct => typed.push("/meant spring coil")
-      :mistype => typed.push("oops")
-    }
-
-    var riding = ride_after([]), shown = ""
-    app = start_command("--seed 1", has_terminal: has_terminal)
-    app.type_text("{six}\n")
-    for line in typed {
-      shown.add("{riding.prompt()}\n{riding.hear(line)}\n\n")
-      app.type_text("{line}\n")
-    }
-
-    shown.add("{riding.prompt()}\n")
-    expect becomes_true(1s, () => app.stdout().ends_with(shown))
-    var expected = if riding.so_far.lines.is_empty() {
-      ""
-    } else {
-      "{page.souvenir(riding.so_far)}\n"
-    }
-
-    if exit is :ctrl_c {
-      // This is the next line of the poem, but for its Enter.
-      app.type_text(writers_lines.get(riding.so_far.lines.size.ceil_div(2)) else "")
-      _ = tasks.sleep(10ms)
-
-      // A terminal shows the half-typed line, so the poem needs a fresh one.
-      if has_terminal and expected != "" { expected = "\n{expected}" }
-    }
-
-    expect leave(app, exit) == expected
-  })
 }

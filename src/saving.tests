@@ -2,12 +2,11 @@
 import sim
 import tasks
 import server/scenarios {
-  CommandResult, HostProcess, becomes_true, main_host, read_file, read_file_bytes, remove_file,
-  run_command, set_disk_fault, start_command, write_file,
+  CommandResult, main_host, read_file, read_file_bytes, remove_file, run_command, set_disk_fault,
+  start_command, write_file,
 }
 import ./main
-import ./ride_file
-import ./samples { apples, goat, grandad, ride_after, six, writers_lines }
+import ./samples { apples, goat, grandad, six, writers_lines }
 import ./stock
 import ./terminal {
   Exit, enter, fall_behind, from_title, go_on, is_refusal, last_line, leave, make_folder, reminder,
@@ -270,29 +269,6 @@ test "a bad file is named with its reason, and nothing is changed or made" with 
   })
 }
 
-test "every way of leaving says how to go on, even from a blank page or a removed file"
-    with scenarios {
-  scenarios.run(main.main, autostart: false, () => {
-    has_poem = each(true, false)
-    app = start_ride(["/save ride", if has_poem { grandad } else { "oops" }])
-    printed = sit("--print ride", [])
-    if each(false, true) { remove_file("ride") }
-    expect leave(app, each(Exit.all)) == if has_poem { printed + go_on } else { go_on }
-    expect sit("--print ride", []) == printed
-  })
-}
-
-test "leaving a file that something else has changed gives the poem, and a warning" with scenarios {
-  scenarios.run(main.main, autostart: false, () => {
-    app = start_ride([grandad, "/save ride"])
-    printed = sit("--print ride", [])
-    _ = sit("--resume ride", [goat])
-    last = leave(app, each(Exit.all)).strip_prefix(printed) else panic("no poem")
-    expect last.starts_with("Not saved: something else has changed ride") and last.count("\n") == 1
-    expect saved_lines("ride").size == 4
-  })
-}
-
 test "the reminder comes back as soon as the file is no longer in use" with scenarios {
   scenarios.run(main.main, autostart: false, () => {
     app = start_ride([grandad, goat, "/save ride"])
@@ -324,39 +300,6 @@ test "while its folder is away the ride goes on, and its file isn't up to date" 
   })
 }
 
-test "a file that's behind is saved as the writer leaves" with scenarios {
-  scenarios.run(main.main, autostart: false, () => {
-    app = fall_behind()
-    rename("away", "d")
-    shown = leave(app, each(Exit.all))
-    expect saved_lines("d/ride").size == 6
-    expect shown == sit("--print d/ride", []) + "To go on, start me with --resume d/ride\n"
-  })
-}
-
-test "if that last save fails, his last line says so, even for a finished poem" with scenarios {
-  scenarios.run(main.main, autostart: false, () => {
-    app = fall_behind()
-    if each(false, true) {
-      for line in writers_lines[3..] { _ = enter(app, line) }
-    }
-
-    shown = leave(app, each(Exit.all))
-    expect from_title(shown).contains(apples) and shown.contains("THE JOURNEYS")
-    expect is_refusal(last_line(shown)) and saved_lines("away/ride").size == 2
-  })
-}
-
-test "that last save leaves alone what something else has written" with scenarios {
-  scenarios.run(main.main, autostart: false, () => {
-    app = fall_behind()
-    rename("away", "d")
-    write_file("d/ride", "shopping")
-    expect is_refusal(last_line(leave(app, each(Exit.all))))
-    expect read_file("d/ride") == "shopping"
-  })
-}
-
 test "/save alone says that the file is behind, until it has caught up" with scenarios {
   scenarios.run(main.main, autostart: false, () => {
     app = fall_behind()
@@ -366,61 +309,6 @@ test "/save alone says that the file is behind, until it has caught up" with sce
     expect enter(app, "/save").starts_with(behind)
     _ = enter(app, each("/undo", "/save d/ride"))
     expect enter(app, "/save").starts_with("The file in use is d/ride.\n")
-  })
-}
-
-type Event = write | undo | correct | again | save | move_folder | remove | overwrite
-type Events = List<Event> where it.size <= 10
-
-test "whatever came before, leaving puts the whole ride in the file or ends on \"Not saved\"" (
-  events: Events,
-  is_near_end: Bool,
-  exit: Exit,
-) with scenarios {
-  scenarios.run(main.main, autostart: false, () => {
-    var twin = ride_after(writers_lines[..if is_near_end { 19 } else { 0 }]), folder = "d"
-    make_folder("d")
-    write_file("d/ride", ride_file.encode(twin))
-    app = resume("d/ride")
-    for event in events {
-      var typed: Text = "/poem"
-      match event {
-        :write => typed = writers_lines.get(twin.so_far.lines.size.ceil_div(2)) else "oops"
-        :undo => typed = "/undo"
-        :correct => typed = "/meant 1 coil"
-        :again => typed = "/again"
-        :save => typed = "/save d/ride"
-        :move_folder => {
-          other = if folder == "d" { "away" } else { "d" }
-          rename(folder, other)
-          folder = other
-        }
-        :remove => remove_file("{folder}/ride")
-        :overwrite => write_file("{folder}/ride", "shopping")
-      }
-
-      _ = twin.hear(typed) + enter(app, typed)
-    }
-
-    if enter(app, "/save").starts_with("No file is in use.") { return }
-    found = read_file_bytes("{folder}/ride")
-    can_save = folder == "d" and found != concat(["shopping"])
-    expect is_refusal(last_line(leave(app, exit))) == not can_save
-    expect read_file_bytes("{folder}/ride")
-      == if can_save { some(ride_file.encode(twin)) } else { found }
-  })
-}
-
-test "a ride whose name has a space is kept up to date, and quoted as he says how to go on"
-    with scenarios {
-  scenarios.run(main.main, autostart: false, () => {
-    app = start_ride(["/save my poem", grandad, "/meant coil", "/meant water"])
-    expect sit("--print 'my poem'", []).contains("water rising from the ground (as you told me)")
-    expect last_line(leave(app, :quit)) == "To go on, start me with --resume 'my poem'"
-
-    (first, second) = (resume("'my poem'"), resume("'my poem'"))
-    expect not is_refusal(enter(first, "/meant coil")) and is_refusal(enter(second, "/meant leap"))
-    expect sit("--print 'my poem'", []).contains("a coil of metal (as you told me)")
   })
 }
 

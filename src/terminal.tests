@@ -68,14 +68,26 @@ pub fn leave(app: HostProcess, exit: Exit) -> Text {
   app.stdout()[at + reply.size..]
 }
 
-// Runs a whole sitting, which ends with its input.
-pub fn sit(arguments: Str, lines: [Str]) -> Text {
-  result = run_command(arguments, input: lines.map(line => "{line}\n").join(""))
+// Runs the program on this input, which has to go well, and returns what's printed.
+pub fn play(input: [u8], arguments: Str = "--seed 1") -> Text {
+  result = run_command(arguments, input: input)
   expect result.exit_code == 0 and result.stderr == ""
   result.stdout
 }
 
+// Runs a whole sitting, which ends with its input.
+pub fn sit(arguments: Str, lines: [Str]) -> Text {
+  play(lines.map(line => "{line}\n").join(""), arguments)
+}
+
 pub fn from_title(shown: Str) -> Text { title + (shown.cut_text(title).1 else panic("no poem")) }
+
+// The lines of the poem that's printed at the end.
+pub fn final_poem(output: Str) -> List<Text> {
+  after_title = output.cut_text(title).1 else ""
+  rows = after_title.cut_text("THE JOURNEYS").0.lines()
+  rows.filter(row => not row.is_blank()).map(row => copy row.trim())
+}
 
 pub fn last_line(shown: Str) -> Text { shown.lines().last() else panic("nothing was printed") }
 
