@@ -137,3 +137,23 @@ test "in a finished poem, each word of his envoi line changes its sense if it ha
   expect riding.hear("/again 39") == "Line 39 is yours, not mine."
   expect riding.prompt().starts_with("That's the last line!") and not riding.is_over
 }
+
+test "seed 1 gives the new lines that it always has" {
+  var riding = ride_after([grandad, goat, "/again"])
+  expect text_of(riding, 4) == "Her goat ducks through the ropes and into the ring"
+  _ = riding.hear("/again 2")
+  expect text_of(riding, 2) == "My thoughts, like wrens, seek my grandad as a place to light"
+}
+
+test "with seed 5, line 32 goes between two wordings, and the envoi still finds another" {
+  var riding = ride_after(writers_lines, 5)
+  pawn = "I pawn the morning to buy a diamond ring."
+  for expected in [pawn, "I pledge the slow train my hand, and give my ring.", pawn] {
+    _ = riding.hear("/again 32")
+    expect text_of(riding, 32) == expected
+  }
+
+  _ = riding.hear("/again")
+  expect text_of(riding, 38)
+    == "I leave you the cottage, the sawdust of the ring, and a gallop past the post."
+}

@@ -8,6 +8,13 @@ import ./stock
 // His line 2, after this line 1.
 fn answer_to(line: Str, seed: Int) -> Text { ride_after([line], seed).so_far.lines[1].text }
 
+// The same with "draw" as the second word, since its patterns have "is" or "are" after the image.
+fn answer_on_draw(line: Str, seed: Int) -> Text {
+  var riding = Ride([0, 6, 2, 3, 4, 5].map(at => copy stock.words[at]), random.new(seed))
+  _ = riding.hear(line)
+  riding.so_far.lines[1].text
+}
+
 // His line 2 has the image, with no "the" of his own before it.
 fn expect_borrowed(line: Str, image: Str, seed: Int) {
   answer = answer_to(line, seed)
@@ -81,12 +88,36 @@ test "his verb agrees with feet, people, the news, a canvas and Mrs. Woods" {
 
   var verbs = Set<Text>()
   for seed in 0..30 {
-    var riding = Ride([0, 6, 2, 3, 4, 5].map(at => copy stock.words[at]), random.new(seed))
-    _ = riding.hear("{opening} in the spring")
-    answer = riding.so_far.lines[1].text.lower_ascii()
+    answer = answer_on_draw("{opening} in the spring", seed).lower_ascii()
     after = answer.cut_text(image).1 else panic("he didn't borrow it")
     if after.words().first() is some(next) and next is "is" | "are" { verbs.add(next) }
   }
 
   expect verbs.keys() == [verb]
+}
+
+test "he knows a name only by a capital in the middle of a sentence" {
+  for (line, image) in [
+    ("We met Elizabeth I in the spring", "Elizabeth"),
+    ("We met John F. Kennedy in the spring", "John F"),
+    ("New York is cold in spring", "York"),
+    ("MY RUSTY GATE CREAKS IN THE SPRING", "my RUSTY gate"),
+  ] {
+    expect answer_to(line, 1) == "I think of {image}, and my old heart grows light"
+  }
+
+  expect answer_to("She said, \"The river is high\" in spring", 1)
+    == "We leave The river in song, our spirits light"
+}
+
+test "Miss isn't a title" {
+  expect answer_on_draw("We met Miss Woods in the spring", 2)
+    == "Miss Woods are there in every breath I draw"
+}
+
+test "he gives a capital to a lone Grandma, and to a name that opens his line" {
+  expect answer_to("grandma baked in the spring", 1)
+    == "Grandma laughs once, and all our hearts are light"
+  expect answer_on_draw("I sold it on eBay last spring", 2)
+    == "EBay is there in every breath I draw"
 }

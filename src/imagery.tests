@@ -187,6 +187,11 @@ test "names that stand together are whole, even with an owner or a small word am
   expect phrases("With Maria I walked") == ["Maria"]
 }
 
+test "a name that another capital follows may not have ended, unless that's a plain \"I\"" {
+  expect phrases(each("with Maria I'm glad", "with Anne-marie Tom's in")).is_empty()
+  expect phrases(each("with Anne-marie I walked", "with Anne-marie I-spring")) == ["Anne-marie"]
+}
+
 test "he passes over what he can't take whole" {
   expect phrases(
     each(

@@ -140,6 +140,18 @@ test "leaving a file that something else has changed gives the poem, and a warni
   })
 }
 
+test "as the writer leaves, he notices a change that kept the file's size" with scenarios {
+  scenarios.run(main.main, autostart: false, () => {
+    app = start_ride(["/save ride", grandad, "/meant coil"])
+    size = read_file_bytes("ride")?.size
+    _ = sit("--resume ride", ["/meant water"])
+    expect read_file_bytes("ride")?.size == size
+    expect last_line(leave(app, each(Exit.all)))
+      .starts_with("Not saved: something else has changed ride")
+    expect sit("--print ride", []).contains("water rising from the ground (as you told me)")
+  })
+}
+
 test "a file that's behind is saved as the writer leaves" with scenarios {
   scenarios.run(main.main, autostart: false, () => {
     app = fall_behind()
@@ -160,6 +172,26 @@ test "if that last save fails, his last line says so, even for a finished poem" 
     shown = leave(app, each(Exit.all))
     expect from_title(shown).contains(apples) and shown.contains("THE JOURNEYS")
     expect is_refusal(last_line(shown)) and saved_lines("away/ride").size == 2
+  })
+}
+
+test "Enter after the last line saves a file that's behind, or says why it can't" with scenarios {
+  scenarios.run(main.main, autostart: false, () => {
+    make_folder("d")
+    app = start_ride(["/save d/ride"] + writers_lines[..19])
+    rename("d", "away")
+    expect is_refusal(enter(app, writers_lines[19]))
+    is_back = each(true, false)
+    if is_back { rename("away", "d") }
+    app.type_text("\n")
+    expect app.wait_for_exit(1s) == 0
+    shown = from_title(app.stdout())
+    if is_back {
+      expect shown == sit("--print d/ride", []) and saved_lines("d/ride").size == 39
+    } else {
+      expect last_line(shown) == "Not saved: d/ride: no such file or folder."
+      expect saved_lines("away/ride").size == 38
+    }
   })
 }
 

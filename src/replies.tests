@@ -39,3 +39,10 @@ test "/meant and /senses alone list the senses of the right words, in the envoi 
   expect headings(riding.hear("/senses")) == "SPRING LIGHT POST RING FALL BANK"
   expect riding.hear("/help") == ride.help
 }
+
+test "a command may have any capitals, and one that's refused is named as it was typed" {
+  var riding = ride_after([])
+  expect riding.hear("/Frob x") == "I don't know /Frob. Try /help."
+  expect riding.hear("/UNDO 2") == "Type /UNDO by itself."
+  expect riding.hear("/POEM now") == "The page is blank."
+}

@@ -23,6 +23,23 @@ test "each line, correction and /undo is in the file by the next prompt" with sc
   })
 }
 
+test "/save has to wait until the words are picked" with scenarios {
+  scenarios.run(main.main, autostart: false, () => {
+    expect sit("", ["/save ride"])
+      .contains("\nPick your six words first, or type /quit to leave.\n")
+    expect read_file_bytes("ride") is none
+  })
+}
+
+test "a tilde and quotes are part of a file's name" with scenarios {
+  scenarios.run(main.main, autostart: false, () => {
+    app = start_ride([])
+    expect enter(app, "/save ~/ride").starts_with("Not saved: ~/ride: no such file or folder.\n")
+    _ = enter(app, "/save \"ride\"")
+    expect saved_lines("\"ride\"").is_empty() and read_file_bytes("ride") is none
+  })
+}
+
 test "a /save that's refused or fails changes nothing, and one that works moves on" with scenarios {
   scenarios.run(main.main, autostart: false, () => {
     write_file("notes", "shopping")
