@@ -1,6 +1,8 @@
 // Just enough English to take a line apart.
 import unicode
 
+part english/tokens
+
 pub const articles = word_set("the a an this that these those each every one some no another")
 pub const possessives = word_set("my your his her its our their")
 
@@ -28,10 +30,6 @@ const other_small_words = word_set("""
 
 // The period after one of these doesn't end a sentence.
 pub const titles = word_set("Mr Mrs Ms Dr St")
-
-// An apostrophe before one of these doesn't open a quotation, and nor does one before a number.
-const clipped_words =
-  word_set("tis twas twere twill twixt tween neath til till cause em round bout")
 
 pub fn word_set(text: Str) -> Set<Text> { Set.of(text.words().map(word => copy word)) }
 
@@ -61,6 +59,9 @@ pub fn is_form_of(word: Str, root: Str) -> Bool {
     or ending.strip_prefix(doubled) is some("ed" | "ing")
 }
 
+// The "anna" of "anna's". He can't tell this 's from that of "is" or "has".
+pub fn owner_in(word: Str) -> Str? { word.strip_suffix("'s") }
+
 // The words of a line, in lower case and without punctuation. A hyphen separates two words, so
 // "half-light" ends on "light", while an apostrophe doesn't, so "spring's" isn't "spring".
 // A character that can't be seen, such as a soft hyphen, is passed over.
@@ -71,107 +72,23 @@ pub fn words_as_written(line: Str) -> List<Text> {
   pieces(plain).map(piece => copy piece.word)
 }
 
-// For each word, the hyphen that joins it to the one before, or else a space.
-pub fn joints(line: Str) -> List<Text> {
-  plain = as_seen(line)
-  pieces(plain).map(piece => copy (hyphen_in(piece.gap) else " "))
-}
-
-// A word, with the space and marks just before it, and the rest of its line.
-type Piece { gap: Str, word: Str, rest: Str }
+// A word where it stands, with the text back to the word before, and on to the end of the line.
+type Piece { before: Str, word: Str, after: Str }
 
 fn pieces(plain: Str) -> List<Piece> {
   var found = List<Piece>(), rest = plain
   loop {
-    (gap, onward) = unicode.split_prefix_where(rest, c => c == '\'' or not is_in_word(c))
+    (before, onward) = unicode.split_prefix_where(rest, c => c == '\'' or not is_in_word(c))
     if onward.is_empty() { return found }
     (run, _) = unicode.split_prefix_where(onward, c => is_in_word(c))
     (word, _) = unicode.split_suffix_where(run, c => c == '\'')
     rest = onward.trim_prefix(word)
-    found.push(Piece { gap, word, rest })
+    found.push(Piece { before, word, after: rest })
   }
 }
 
 fn as_seen(line: Str) -> Text {
   unicode.split_where(line, c => unicode.is_default_ignorable(c)).join("").replace("’", "'")
-}
-
-// A word as it was written. Its joint comes between it and the word before: a space, a hyphen or a
-// title's period, with any owner's apostrophe. In "James' Ford", James is a bare owner.
-pub data Token { joint: Text, text: Text, is_name: Bool, is_bare_owner: Bool }
-
-// The words of a line, in the parts that its punctuation marks divide it into. A word with a
-// capital in the middle of a sentence is a name, so long as some word of the line starts in lower
-// case.
-pub fn clauses(line: Str) -> List<List<Token>> {
-  plain = as_seen(line)
-  written = pieces(plain)
-  has_lower = written.any(piece => unicode.is_lower(piece.word.char_list()[0]))
-  owners = bare_owners(written)
-  var found = List<List<Token>>()
-  for at, piece in written {
-    Piece { gap, word, .. } = piece
-    follows_title = at > 0 and titles.has(written[at - 1].word) and gap.trim_end() == "."
-    marks = if follows_title or is_hyphen(gap) { List<Char>() } else { gap.char_list() }
-    if at == 0 or not marks.all(c => is_in_clause(c)) { found.push([]) }
-    opens_sentence = at == 0 or marks.any(c => c is '.' | '!' | '?')
-
-    // A quotation may run on to another line, so a doubtful apostrophe is kept, unless it closes a
-    // quotation of one word.
-    has_apostrophe = at > 0
-      and written[at - 1].could_own()
-      and (owners.has(at - 1) or not written[at - 1].opens_quotation())
-    space = if has_apostrophe { "' " } else { " " }
-    found[found.size - 1].push(Token {
-      joint: if follows_title { ". " } else if is_hyphen(gap) { gap } else { space },
-      text: word,
-      is_name: has_lower and not opens_sentence and unicode.lower(word) != word,
-      is_bare_owner: owners.has(at),
-    })
-  }
-
-  found
-}
-
-// The positions of the words whose apostrophe is an owner's, as in "the boys' boat". In 'the boys'
-// it closes a quotation, unless a later mark turns out to do that.
-fn bare_owners(written: [Piece]) -> Set<Int> {
-  var found = Set<Int>(), is_quoting = false, closer: Int? = none
-  for at, piece in written {
-    if piece.opens_quotation() { (is_quoting, closer) = (true, none) }
-    (_, past_stops) = unicode.split_prefix_where(piece.rest, c => c is '.' | ',' | '!' | '?')
-    if not past_stops.starts_with("'") { continue }
-    if not piece.could_own() {
-      if closer.take() is some(owner) { found.add(owner) }
-    } else if is_quoting {
-      closer = at
-    } else {
-      found.add(at)
-    }
-
-    is_quoting = false
-  }
-
-  found
-}
-
-fn Piece.opens_quotation(self) -> Bool {
-  (@gap.ends_with("'") or @gap.ends_with("‘"))
-    and not clipped_words.has(@word.lower_ascii())
-    and @word.get(0) is not some('0'..='9')
-}
-
-fn Piece.could_own(self) -> Bool {
-  @rest.starts_with("'") and @word.last_bytes(1).lower_ascii() is "s" | "x" | "z"
-}
-
-// Whether what comes between two words makes one word of them, as in "half-moon" or
-// "rock-'n'-roll".
-pub fn is_hyphen(gap: Str) -> Bool { hyphen_in(gap) is not none }
-
-fn hyphen_in(gap: Str) -> Str? {
-  mark = gap.trim_suffix("‘").trim_chars("'")
-  if mark is "-" | "\u{2010}" | "\u{2011}" { mark } else { none }
 }
 
 // Whether a line's last mark, inside any quotes or brackets, is one that ends a sentence.
@@ -192,8 +109,6 @@ pub fn capitalize(text: Str) -> Text {
 fn is_in_word(c: Char) -> Bool {
   unicode.is_letter(c) or unicode.is_digit(c) or is_accent(c) or c == '\''
 }
-
-fn is_in_clause(c: Char) -> Bool { c.is_space() or c is '\'' | '-' }
 
 fn is_accent(c: Char) -> Bool { unicode.category(c) is :nonspacing_mark | :spacing_mark }
 

@@ -26,3 +26,26 @@ test "no invisible character changes a line's words or images, inside a word or 
   (before, after) = each(("my off", "spring"), ("the old", " gate"), ("'", "'tis"), ("O!", ""))
   for hidden in invisibles() { expect_same_reading(before, hidden, after) }
 }
+
+test "each gap between two words is read as one kind" {
+  expect tokens("-so - Mrs. James' rock-'n, it! Is").map(token => token.gap) == [
+    :new_sentence,
+    :space,
+    :title_period,
+    :apostrophe,
+    :hyphen("-", "-'"),
+    :new_clause,
+    :new_sentence,
+  ]
+}
+
+fn owners(line: Str) -> List<Text> {
+  tokens(line).filter(token => token.owner_mark is not none).map(token => token.text)
+}
+
+test "an apostrophe makes an owner, unless it's needed to close a quotation" {
+  expect owners("Anna's and James' Ford") == ["Anna's", "James"]
+  expect owners("'the boys' boat").is_empty()
+  expect owners("'the boys' boat.'") == ["boys"]
+  expect owners("'the boys' and the girls' 'boat'") == ["girls"]
+}

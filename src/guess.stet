@@ -90,7 +90,7 @@ fn role_after(before: [Text]) -> Role? {
   if english.adjective_leads.has(previous) { return :adjective }
 
   // Compare "today's post" with "it's light".
-  if previous.strip_suffix("'s") is some(owner) {
+  if english.owner_in(previous) is some(owner) {
     return if english.is_small(owner) { none } else { :noun }
   }
 

@@ -1,6 +1,6 @@
 // Finds the images in a line, worded so that the operator can set them in a line of his own.
 import unicode
-import ./english { Token, word_set }
+import ./english { Gap, OwnerMark, Token, word_set }
 import ./nouns { Kind, Noun }
 
 // For "a rusty gate", the noun is "gate" and the phrase is "the rusty gate".
@@ -27,8 +27,9 @@ pub fn in_line(text: Str, end_words: [Text]) -> List<Image> {
     every end in end_words { not english.is_form_of(image.noun, end) }
   }
 
+  line = english.tokens(text)
   var found = List<Image>()
-  for tokens in english.clauses(text) {
+  for tokens in english.clauses(line) {
     clause = Clause { tokens, end_words }
     for at in 0..tokens.size {
       if clause.image_at(at) is some(image) { found.push(image) }
@@ -41,16 +42,18 @@ pub fn in_line(text: Str, end_words: [Text]) -> List<Image> {
 type Clause { tokens: [Token], end_words: [Text] }
 
 // The word at a position in lower case, or "" beyond either end of the clause.
-fn Clause.word(self, at: Int) -> Text { unicode.lower(@tokens.get(at)?.text else "") }
+fn Clause.word(self, at: Int) -> Str { @tokens.get(at)?.word else "" }
 
 fn Clause.is_name(self, at: Int) -> Bool { @tokens.get(at)?.is_name else false }
+
+fn Clause.owner_mark(self, at: Int) -> OwnerMark? { @tokens.get(at)?.owner_mark }
 
 // Whether a word goes with the one before it, as in "T-shirt" or "London Bridge". An image has all
 // of the words that are tied together, or none of them.
 fn Clause.is_tied(self, at: Int) -> Bool { @follows_hyphen(at) or @continues_name(at) }
 
 fn Clause.follows_hyphen(self, at: Int) -> Bool {
-  0 < at < @tokens.size and english.is_hyphen(@tokens[at].joint)
+  0 < at < @tokens.size and @tokens[at].gap is :hyphen(_, _)
 }
 
 fn Clause.continues_name(self, at: Int) -> Bool {
@@ -92,13 +95,13 @@ fn Clause.can_borrow(self, at: Int) -> Bool {
   if not @is_vivid(at) { return false }
   first = @first_tied(at)
   (first == at or @is_vivid(first) or @is_lead(first))
-    and not @tokens[first..at].any(token => @is_end_word(unicode.lower(token.text)))
+    and not @tokens[first..at].any(token => @is_end_word(token.word))
 }
 
 // The image that ends at this word.
 fn Clause.image_at(self, at: Size) -> Image? {
   word = @word(at)
-  if word.has('\'') or @is_tied(at + 1) or @tokens[at].is_bare_owner or not @can_borrow(at) {
+  if word.has('\'') or @is_tied(at + 1) or @owner_mark(at) is not none or not @can_borrow(at) {
     return none
   }
 
@@ -147,7 +150,7 @@ fn Clause.look_up(self, at: Size) -> Noun? {
 // unless it's built on a noun that he knows, as "rose-bush" is and "well-worn" isn't.
 fn Clause.noun_start(self, at: Size) -> Int {
   first = @start_of(at)
-  has_noun = @tokens[first..at].any(token => nouns.look_up(unicode.lower(token.text)) is not none)
+  has_noun = @tokens[first..at].any(token => nouns.look_up(token.word) is not none)
   if has_noun and not @has_name(first, at) { first } else { at }
 }
 
@@ -174,7 +177,9 @@ fn Clause.is_new_noun(self, at: Size) -> Bool {
   first = @noun_start(at)
 
   // Compare "Tom's asleep".
-  if @word(first - 1).ends_with("'s") and not @is_name(at) and not nouns.misleading.has(word) {
+  if @owner_mark(first - 1) is some(:apostrophe_s)
+      and not @is_name(at)
+      and not nouns.misleading.has(word) {
     return false
   }
 
@@ -198,9 +203,7 @@ fn Clause.is_introduced(self, at: Int) -> Bool {
   @is_lead(at - 1) or (adjectives.has(@word(at - 1)) and @is_lead(at - 2)) or @is_owner(at - 1)
 }
 
-fn Clause.is_owner(self, at: Int) -> Bool {
-  @is_vivid(at) and (@word(at).ends_with("'s") or @tokens[at].is_bare_owner)
-}
+fn Clause.is_owner(self, at: Int) -> Bool { @is_vivid(at) and @owner_mark(at) is not none }
 
 // Where the name or the hyphenated word that runs up to this word starts, leaving out what leads up
 // to it in "The Hague" or "Anna's Daisy". Any other word starts by itself.
@@ -293,9 +296,19 @@ fn Clause.with_lead(self, first: Int, last: Int) -> Text {
 // These words, joined as the writer joined them. All but the noun are as they were written.
 fn Clause.quote(self, first: Int, last: Int) -> Text {
   var text = ""
-  for at in first..last { text.add("{@tokens[at].text}{@tokens[at + 1].joint}") }
+  for at in first..last { text.add("{@tokens[at].text}{written(@tokens[at + 1].gap)}") }
 
   text + @spelling(last)
+}
+
+fn written(gap: Gap) -> Str {
+  match gap {
+    :space => " "
+    :apostrophe => "' "
+    :hyphen(_, typed) => typed
+    :title_period => ". "
+    :new_clause | :new_sentence => panic("an image is within one clause")
+  }
 }
 
 fn Clause.spelling(self, at: Int) -> Text {

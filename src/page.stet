@@ -67,13 +67,15 @@ pub fn journey(so_far: Poem, seat: Seat) -> Text {
 
 // A word with the two before it, and any hyphens between them.
 fn lead_up(text: Str, name: Str) -> Text {
-  said = english.words_as_written(text)
-  at = english.words(text).find_last_where(word => word == name) else panic("the line has the word")
-  joints = english.joints(text)
+  said = english.tokens(text)
+  at = said.find_last_where(token => token.word == name) else panic("the line has the word")
   var quote = ""
-  for before in max(at - 2, 0)..at { quote.add(said[before] + joints[before + 1]) }
+  for before in max(at - 2, 0)..at {
+    quote.add(said[before].text)
+    quote.add(if said[before + 1].gap is :hyphen(mark, _) { mark } else { " " })
+  }
 
-  quote.add(said[at])
+  quote.add(said[at].text)
   if at < 3 { quote } else { "...{quote}" }
 }
 
