@@ -23,6 +23,13 @@ pub const prepositions = word_set("""
   outside like after before
   """)
 
+pub const adjectives = word_set("""
+  old new young small little big great long tall high low deep wide thin cold warm hot wet dry dark
+  pale bright soft hard slow quick quiet loud empty full broken rusty dusty heavy tired lost dead
+  red blue green yellow white black gray grey brown golden silver wild sweet bitter good bad poor
+  first last next same other only whole best worst most least few
+  """)
+
 const other_small_words = word_set("""
   and or but nor yet if then than when where while which what how why because though me him us
   them has have had there here all still now just only again up down out off away once always

@@ -1,4 +1,5 @@
 import random
+import unicode
 
 fn phrases(text: Str) -> List<Text> {
   in_line(text, ["spring", "light"].map(word => copy word)).map(image => image.phrase)
@@ -185,6 +186,12 @@ test "names that stand together are whole, even with an owner or a small word am
     each("Aunt May's boat", "New York's Central Park", "Gone With The Wind", "eBay's Ford")
   expect phrases("I saw {image} in it") == [image]
   expect phrases("With Maria I walked") == ["Maria"]
+}
+
+test "Will and May are names beside another name, even across a hyphen" {
+  name: Text = each("Will Smith", "Aunt May", "Rose-May", "Will-Tom")
+  expect phrases("I saw {name} in it") == [name]
+  expect phrases("I saw May in it").is_empty()
 }
 
 test "a name that another capital follows may not have ended, unless that's a plain \"I\"" {

@@ -101,6 +101,10 @@ pub fn look_up(word: Str) -> Noun? {
   none
 }
 
+pub fn looks_plural(word: Str) -> Bool {
+  word.ends_with("s") and word.last_bytes(2) is not "ss" | "us" | "is" | "'s"
+}
+
 fn possible_singulars(word: Str) -> List<Text> {
   var found = List<Text>()
   if irregular_plurals.get(word) is some(singular) { found.push(singular) }
