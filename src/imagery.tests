@@ -55,7 +55,8 @@ const vocabulary = """
 
 const hyphens: List<Text> = ["-", "\u{2010}", "\u{2011}"]
 
-// The ticket's rule, for a line that's known piece by piece.
+// Whether a word is a name: it has a capital in the middle of a sentence, and some word of its line
+// starts in lower case. This model is kept apart from the code that it checks.
 fn is_named(line: [Piece], at: Int) -> Bool {
   at > 0
     and not line[at].gap.starts_with(".")

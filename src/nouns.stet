@@ -79,18 +79,15 @@ const irregular_plurals = Map.of_pairs([
   ("loaves", "loaf"),
 ])
 
-// Whether each of these is plural, since its ending would mislead him. They aren't among the nouns
-// above, which he borrows even with no word such as "the" before them.
-pub const misleading = Map.of_pairs([
-  ("feet", true),
-  ("teeth", true),
-  ("people", true),
-  ("news", false),
-  ("canvas", false),
-  ("gas", false),
-  ("lens", false),
-  ("atlas", false),
-])
+// Nouns whose endings would mislead him. They aren't among those above, which he borrows even with
+// no word such as "the" before them.
+pub const plurals_without_s = word_set("feet teeth people")
+pub const singulars_with_s = word_set("news canvas gas lens atlas")
+
+// Whether he knows a word for a noun, even if he doesn't know its kind.
+pub fn is_known(word: Str) -> Bool {
+  plurals_without_s.has(word) or singulars_with_s.has(word) or look_up(word) is not none
+}
 
 pub fn look_up(word: Str) -> Noun? {
   if kind_of(word) is some(kind) { return Noun { kind, is_plural: false } }

@@ -1,6 +1,6 @@
 // Finds whether a term of a clause is a noun, and of what kind and number.
 import ../english { word_set }
-import ../nouns { Noun }
+import ../nouns { Kind, Noun }
 import ./grouping { Clause, Span }
 
 // Nouns that paint no picture.
@@ -8,45 +8,55 @@ const dull_nouns = word_set(
   "way end edge kind sort rest top bottom middle back front side time thing things lot bit day"
 )
 
+// How he knows that a term is a noun.
+type Evidence =
+  | listed(Noun)       // Its last word is on his lists, as in "half-moon".
+  | listed_head(Noun)  // The word before its preposition is, as in "sisters-in-law".
+  | position           // It stands where only a noun could.
+  | name               // He has only its capitals to go by.
+
 pub fn noun(clause: Clause, term: Span) -> Noun? {
-  found = try untitled_noun(clause, term)
-  Noun { ..found, is_plural: found.is_plural and not has_title(clause, term) }
+  evidence = try evidence_for(clause, term)
+  Noun { kind: kind_of(clause, term, evidence), is_plural: takes_plural(clause, term, evidence) }
 }
 
-fn untitled_noun(clause: Clause, term: Span) -> Noun? {
-  listed = look_up(clause, term)
-  if listed is some(found) and heads_its_phrase(clause, term, found.is_plural) {
+fn evidence_for(clause: Clause, term: Span) -> Evidence? {
+  if head_before_preposition(clause, term) is some(head) {
+    if is_main_noun(clause, term, :listed_head(head)) { return :listed_head(head) }
+  } else if nouns.look_up(clause.word(term.last)) is some(listed) {
+    if is_main_noun(clause, term, :listed(listed)) { return :listed(listed) }
+  } else if stands_as_noun(clause, term) {
+    return :position
+  }
+
+  if is_whole_name(clause, term) { :name } else { none }
+}
+
+fn kind_of(clause: Clause, term: Span, evidence: Evidence) -> Kind {
+  match evidence {
     // Daisy isn't a thing to be picked, as a daisy is.
-    is_named_thing = clause.is_name(term.last) and found.kind is :thing
-    return if is_named_thing { Noun { ..found, kind: :other } } else { found }
-  }
-
-  word = clause.word(term.last)
-  is_plural = nouns.misleading.get(word)
-  if listed is none and stands_as_noun(clause, term) {
-    return Noun { kind: :other, is_plural: is_plural else nouns.looks_plural(word) }
-  }
-
-  if is_whole_name(clause, term) {
-    Noun { kind: :other, is_plural: is_plural else false }
-  } else {
-    none
+    :listed(known) | :listed_head(known) => if known.kind is :thing and clause.is_name(term.last) {
+      :other
+    } else {
+      known.kind
+    }
+    :position | :name => :other
   }
 }
 
-// A hyphenated word is known by its last part, as "half-moon" is, unless it's like
-// "sisters-in-law".
-fn look_up(clause: Clause, term: Span) -> Noun? {
-  word = clause.word(term.last)
-  for at in term.first..term.last {
-    if clause.follows_hyphen(at + 1)
-        and english.prepositions.has(clause.word(at + 1))
-        and nouns.look_up(clause.word(at)) is some(head) {
-      return Noun { ..head, is_plural: head.is_plural or nouns.looks_plural(word) }
-    }
-  }
+// Whether his verb is plural. It isn't for "Mrs. Woods", whatever the form of her name.
+fn takes_plural(clause: Clause, term: Span, evidence: Evidence) -> Bool {
+  has_plural_form(clause.word(term.last), evidence) and not has_title(clause, term)
+}
 
-  nouns.look_up(word)
+fn has_plural_form(last_word: Str, evidence: Evidence) -> Bool {
+  match evidence {
+    :listed(known) => known.is_plural
+    :listed_head(head) => head.is_plural or nouns.looks_plural(last_word)  // "sister-in-laws"
+    :position => nouns.plurals_without_s.has(last_word)
+      or (nouns.looks_plural(last_word) and not nouns.singulars_with_s.has(last_word))
+    :name => nouns.plurals_without_s.has(last_word)  // The s of "James" says nothing.
+  }
 }
 
 // A title that opens a sentence isn't a name, so it's just before the term.
@@ -57,16 +67,29 @@ fn has_title(clause: Clause, term: Span) -> Bool {
     )
 }
 
+// The "sisters" of "sisters-in-law", if it's on his lists.
+fn head_before_preposition(clause: Clause, term: Span) -> Noun? {
+  for at in term.first..term.last {
+    if clause.follows_hyphen(at + 1)
+        and english.prepositions.has(clause.word(at + 1))
+        and nouns.look_up(clause.word(at)) is some(head) {
+      return head
+    }
+  }
+
+  none
+}
+
 // Whether a term that's on his lists is the main noun of its phrase here.
-fn heads_its_phrase(clause: Clause, term: Span, is_plural: Bool) -> Bool {
+fn is_main_noun(clause: Clause, term: Span, evidence: Evidence) -> Bool {
   clue = clue_before(clause, term)
   if english.verb_leads.has(clause.word(clue)) { return false }
   if nouns.doubtful.has(clause.word(term.last)) and not introduces_noun(clause, clue) {
     return false
   }
 
-  // In "the sun streams" the second word is a verb, and in "the kitchen window" it's the head.
-  if is_plural {
+  // In "the sun streams" the second word is a verb, and in "the kitchen window" it's the noun.
+  if has_plural_form(clause.word(term.last), evidence) {
     return nouns.look_up(clause.word(clue)) is none or clause.is_owner(clue)
   }
 
@@ -80,20 +103,19 @@ fn stands_as_noun(clause: Clause, term: Span) -> Bool {
   word = clause.word(term.last)
   next = clause.word(term.last + 1)
   clue = clue_before(clause, term)
-
-  // Compare "Tom's asleep".
-  may_follow_verb = clause.owner_mark(clue) is some(:apostrophe_s)
-  if may_follow_verb and not clause.is_name(term.last) and not nouns.misleading.has(word) {
-    return false
-  }
-
   introduces_noun(clause, clue)
+    and (clause.owner_mark(clue) is not some(:apostrophe_s) or is_surely_noun(clause, term.last))
     and clause.word(clue) != "her"  // Compare "I saw her run to the gate".
     and not english.adjectives.has(word)
     and not dull_nouns.has(word)
     and not word.ends_with("ly")
     and (english.is_small(next) or has_verb_after(clause, term.last))
     and next is not "of" | "and" | "but" | "or" | "yet"
+}
+
+// No other word will do after 's, which may stand for "is" or "has", as in "Tom's asleep".
+fn is_surely_noun(clause: Clause, at: Int) -> Bool {
+  clause.is_name(at) or nouns.is_known(clause.word(at))
 }
 
 // Whether a term is all of a name, and stands for something by itself.
