@@ -2,6 +2,7 @@
 import ./english
 import ./form
 import ./page
+import ./prompts
 import ./ride { Ride }
 import ./ride_file
 import ./samples { apples, goat, grandad, needed, ride_after, writers_lines }
@@ -19,7 +20,7 @@ test "/again sends back his latest line, and frees the sense that it had" (seed:
   (text, gloss) = (text_of(riding, 4), glosses_of(riding, 4)[0])
   expect reply == "Let me try line 4 again.\n\n   4  {text}\n      My \"ring\" means: {gloss}."
   expect english.words(text).last() == "ring" and gloss != old_gloss
-  expect riding.prompt().starts_with("Line 5 is yours. End on FALL.\n")
+  expect prompts.next(riding.so_far).starts_with("Line 5 is yours. End on FALL.\n")
   senses = riding.hear("/senses ring") + "\n"
   expect senses.contains(" {gloss} (line 4)\n") and senses.contains(" {old_gloss}\n")
 }
@@ -135,7 +136,7 @@ test "in a finished poem, each word of his envoi line changes its sense if it ha
   expect riding.hear("/again").starts_with("Let me try line 38 again.\n")
   expect glosses_of(riding, 38) == expected
   expect riding.hear("/again 39") == "Line 39 is yours, not mine."
-  expect riding.prompt().starts_with("That's the last line!") and not riding.is_over
+  expect prompts.next(riding.so_far).starts_with("That's the last line!") and not riding.is_over
 }
 
 test "seed 1 gives the new lines that it always has" {

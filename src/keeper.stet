@@ -4,6 +4,7 @@ import printf
 import system
 import tasks
 import unicode
+import ./prompts
 import ./ride { Ride }
 import ./ride_file
 
@@ -46,7 +47,7 @@ pub fn Keeper.save(edit self, name: Str, riding: Ride) -> Text {
   claim never panics
 
   if name.is_empty() {
-    file = @file else return "No file is in use. {ride.reminder}"
+    file = @file else return "No file is in use. {prompts.reminder}"
     warning = if file.unsaved is none { "" } else { ", but it isn't up to date" }
     return "The file in use is {shown(file.name)}{warning}."
   }

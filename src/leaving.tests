@@ -6,6 +6,7 @@ import server/scenarios {
 }
 import ./main
 import ./page
+import ./prompts
 import ./ride_file
 import ./samples { apples, goat, grandad, ride_after, six, writers_lines }
 import ./terminal {
@@ -79,11 +80,11 @@ test "however and whenever the writer leaves, all that follows is the poem so fa
     app = start_command("--seed 1", has_terminal: has_terminal)
     app.type_text("{six}\n")
     for line in typed {
-      shown.add("{riding.prompt()}\n{riding.hear(line)}\n\n")
+      shown.add("{prompts.next(riding.so_far)}\n{riding.hear(line)}\n\n")
       app.type_text("{line}\n")
     }
 
-    shown.add("{riding.prompt()}\n")
+    shown.add("{prompts.next(riding.so_far)}\n")
     expect becomes_true(1s, () => app.stdout().ends_with(shown))
     var expected = if riding.so_far.lines.is_empty() {
       ""

@@ -10,6 +10,7 @@ import ./booth { Booth }
 import ./keeper { Keeper }
 import ./page
 import ./poem { SixWords }
+import ./prompts
 import ./ride { Ride }
 import ./ride_file { BadFile }
 
@@ -63,7 +64,7 @@ fn pick_words(edit input: io.Reader, edit rng: Rng) -> SixWords? {
 
 fn go_round(edit input: io.Reader, edit riding: Ride, edit keeping: Keeper) {
   while not riding.is_over {
-    line = ask(edit input, riding.prompt(keeping.has_file())) else return
+    line = ask(edit input, prompts.next(riding.so_far, keeping.has_file())) else return
     if keeper.save_request(line) is some(name) {
       say(keeping.save(name, riding))
       continue

@@ -1,6 +1,7 @@
 // These tests run the real main on a simulated machine.
 import system { FakeEnv, FakeLog, FakeStdout }
 import server/scenarios
+import ./prompts
 import ./samples { ride_after, six, whole_poem, writers_lines }
 import ./terminal { final_poem, play }
 
@@ -64,7 +65,9 @@ test "main prints each prompt and each reply whole, and then the poem" with scen
   scenarios.run(main, autostart: false, () => {
     var riding = ride_after([]), expected = ""
     typed = writers_lines[..2] + ["/meant job", "oops", "/poem"] + writers_lines[2..] + [""]
-    for line in typed { expected.add("{riding.prompt()}\n{riding.hear(line)}\n\n") }
+    for line in typed {
+      expected.add("{prompts.next(riding.so_far)}\n{riding.hear(line)}\n\n")
+    }
 
     expect play("{six}\n{typed.join("\n")}\n").cut_text("{ride.help}\n\n").1
       == "{expected}{page.souvenir(riding.so_far)}\n"

@@ -1,6 +1,7 @@
 // What /meant does to a ride, and what he says to it. correction.tests has how it's read.
 import ./form
 import ./page
+import ./prompts
 import ./ride { Ride }
 import ./samples { back_at_spring, grandad, hear_all, pass_turns, ride_after }
 
@@ -26,7 +27,7 @@ test "he leaves the coil alone however the writer names it" {
   request = each("\"coil of metal\"", "\"a coil\"", "the coil")
   var riding = back_at_spring("April, and spring", "/meant {request}")
   expect riding.so_far.lines[0].uses[0].meaning == :listed(1)
-  expect not riding.prompt().contains("coil")
+  expect not prompts.next(riding.so_far).contains("coil")
 }
 
 test "the last line can still be corrected" {

@@ -1,6 +1,7 @@
 // How he guesses once the writer has corrected him.
 import random
 import ./page
+import ./prompts
 import ./ride { Ride }
 import ./samples { apples, back_at_spring, goat, grandad, hear_all, ride_after }
 import ./stock
@@ -66,7 +67,8 @@ test "a line of small words has to share more than two thirds of them" {
 
 test "he remembers a correction when its line is taken back and mended" (seed: Int) {
   var riding = ride_after([grandad, "/meant coil", "/undo"], seed)
-  expect riding.prompt().ends_with("spring: season, coil, water, leap, bounce, arise, trap")
+  expect prompts.next(riding.so_far)
+    .ends_with("spring: season, coil, water, leap, bounce, arise, trap")
   expect takes_spring_as(riding.hear(mended), "a coil of metal")
   _ = hear_all(edit riding, [goat, apples, "We had a picnic on the bank"])
   expect page.gloss(riding.so_far, 0, riding.so_far.lines[7].uses[0].meaning) != "a coil of metal"

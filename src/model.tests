@@ -5,6 +5,7 @@ import ./guess
 import ./memory { Lesson, Memory }
 import ./page
 import ./poem { SixWords }
+import ./prompts
 import ./ride { Ride }
 import ./ride_file
 import ./stock
@@ -173,7 +174,9 @@ fn Model.guess(self, word: Str, text: Str) -> Text {
 
 // Every line is typed through here, so the prompt is checked in every state that a ride reaches.
 fn Model.type_in(edit self, text: Str) -> Text {
-  for has_file in [false, true] { expect @riding.prompt(has_file) == @prompt(has_file) }
+  for has_file in [false, true] {
+    expect prompts.next(@riding.so_far, has_file) == @prompt(has_file)
+  }
 
   reply = @riding.hear(text)
 

@@ -1,4 +1,5 @@
 import ./dictionary { Word }
+import ./prompts
 import ./samples { needed, pass_turns, ride_after }
 import ./stock
 
@@ -54,7 +55,7 @@ test "a ride goes on when its words run out of senses" (seed: Int) {
   words = stock.words[..6].map(word => Word { name: word.name, senses: word.senses[..1] })
   var riding = Ride(words, random.new(seed))
   pass_turns(edit riding, 4)
-  expect riding.prompt() == "Line 9 is yours. End on FALL."
+  expect prompts.next(riding.so_far) == "Line 9 is yours. End on FALL."
   expect riding.hear("/meant 1 \"a pony\"") == "Thank you. In line 1, \"spring\" means: a pony."
   pass_turns(edit riding, 16)
   expect riding.so_far.is_finished()
