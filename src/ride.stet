@@ -8,7 +8,8 @@ import ./guess
 import ./memory { Lesson, Memory }
 import ./operator
 import ./page
-import ./poem { Flaw, Line, Meaning, Misfit, Poem, SixWords, Use }
+import ./poem { Flaw, Line, Poem, SixWords, Use }
+import ./replies
 
 pub const help = """
   Type a line that ends on the word I ask for, or one of these:
@@ -181,21 +182,19 @@ pub fn Ride.hear(edit self, text: Str) -> Text {
   }
 
   if @so_far.is_finished() {
-    return if text.is_empty() { @get_off() } else { "The poem has all its lines." }
+    return if text.is_empty() { @get_off() } else { replies.poem_is_full }
   }
 
-  if text.is_empty() {
-    return "Take your time. Any plain sentence will do, and /senses may give you an idea."
-  }
-
+  if text.is_empty() { return replies.take_your_time }
   if poem.misfit(@so_far.words, @so_far.lines.size, text) is some(reason) {
-    return @explain(reason)
+    return replies.misfit(@so_far, reason)
   }
 
   @turns += 1
   var reply = add_writers_line(edit @so_far, @taught, text, @turns)
   if not @so_far.is_finished() {
-    reply.add("\n\n{add_operators_line(edit @so_far, edit @rng)}")
+    operator.take_turn(edit @so_far, edit @rng)
+    reply.add("\n\n{replies.his_line(@so_far, @so_far.lines.size - 1)}")
   }
 
   reply
@@ -219,14 +218,14 @@ fn Ride.obey(edit self, command: Str) -> Text {
   (name, rest) = command.cut(' ')
   match name.lower_ascii() {
     "meant" => @correct(rest else "") catch problem { "{problem}" }
-    "senses" => @show_senses(english.words(rest else ""))
+    "senses" => replies.senses(@so_far, rest else "")
     "poem" => page.draft(@so_far)
-    "undo" | "quit" if rest is not none => "Type /{name} by itself."
+    "undo" | "quit" if rest is not none => replies.type_it_alone(name)
     "undo" => @undo()
     "again" => @send_back(rest else "")
     "help" => help
     "quit" => @get_off()
-    else => "I don't know /{name}. Try /help."
+    else => replies.unknown_command(name)
   }
 }
 
@@ -241,13 +240,13 @@ pub fn is_obeyed_safely(take riding: Ride, command: Str) -> ProofOnly<Bool> {
 
 fn Ride.get_off(edit self) -> Text {
   @is_over = true
-  "Mind the step."
+  replies.goodbye
 }
 
 fn Ride.undo(edit self) -> Text {
-  if @so_far.lines.is_empty() { return "There's nothing to take back." }
+  if @so_far.lines.is_empty() { return replies.nothing_to_undo }
   @so_far.take_back()
-  "Back we go, to line {@so_far.lines.size + 1}."
+  replies.undone(@so_far)
 }
 
 fn Ride.send_back(edit self, request: Str) -> Text {
@@ -260,11 +259,11 @@ fn Ride.send_back(edit self, request: Str) -> Text {
   match which_line(request, @so_far.lines.size) {
     :his(at) => {
       operator.try_again(edit @so_far, at, edit @rng)
-      "Let me try line {at + 1} again.\n\n{announce(@so_far, at)}"
+      replies.second_try(@so_far, at)
     }
-    :yours(at) => "Line {at + 1} is yours, not mine."
-    :no_such_line => "I have no such line."
-    :not_a_number => "Type /again, or /again and a line number."
+    :yours(at) => replies.not_his_line(at)
+    :no_such_line => replies.no_such_line
+    :not_a_number => replies.not_a_line_number
   }
 }
 
@@ -295,19 +294,6 @@ fn which_line(request: Str, size: Size) -> SentBack {
   if form.author(at) is :operator { :his(at) } else { :yours(at) }
 }
 
-fn Ride.show_senses(self, names: [Text]) -> Text {
-  var seats = List<form.Seat>()
-  for name in names {
-    seats.push(@so_far.word_names().find(name) else return "\"{name}\" isn't one of our six.")
-  }
-
-  if seats.is_empty() {
-    seats = if @so_far.is_finished() { [0, 1, 2, 3, 4, 5] } else { form.seats(@so_far.lines.size) }
-  }
-
-  seats.map(seat => page.senses(@so_far, seat)).join("\n")
-}
-
 fn Ride.correct(edit self, request: Str) -> Text {
   claim never panics
 
@@ -317,39 +303,9 @@ fn Ride.correct(edit self, request: Str) -> Text {
       line = @so_far.lines[spot.at]
       seat = line.uses[spot.position].seat
       @taught.learn(Lesson { turn: line.turn, text: line.text, seat, meaning })
-      @acknowledge(spot.at, seat, meaning)
+      replies.corrected(@so_far, spot.at, seat, meaning)
     }
-    :list_senses(spots) => {
-      lists = spots.map(spot => {
-        seat = @so_far.lines[spot.at].uses[spot.position].seat
-        advice = correction.own_sense_advice(spot.at, @so_far.words[seat].name)
-        "{page.senses(@so_far, seat)}\n{advice}"
-      })
-
-      lists.join("\n")
-    }
-  }
-}
-
-// He can't tell whether the writer's own words mean a listed sense, so he says which are still
-// free.
-fn Ride.acknowledge(self, at: Size, seat: form.Seat, meaning: Meaning) -> Text {
-  name = @so_far.words[seat].name
-  gloss = page.gloss(@so_far, seat, meaning)
-  thanks = "Thank you. In line {at + 1}, \"{name}\" means: {gloss}."
-  unused = page.unused_names(@so_far, seat)
-  if meaning is :listed(_) or unused.is_empty() { return thanks }
-  """
-    {thanks}
-    That's a sense of your own, so I may still use: {unused}.
-    If you meant one of those, type /meant {at + 1} {name} and its name.
-    """
-}
-
-fn Ride.explain(self, reason: Misfit) -> Text {
-  match reason {
-    :wrong_end(seat) => "Not quite: the last word has to be exactly \"{@so_far.words[seat].name}\"."
-    :missing_middle(seat) => "Not quite: this line needs \"{@so_far.words[seat].name}\" in it too."
+    :list_senses(spots) => replies.senses_to_choose(@so_far, spots)
   }
 }
 
@@ -367,34 +323,9 @@ fn add_writers_line(edit so_far: Poem, taught: Memory, text: Str, turn: Size) ->
   for seat in form.seats(at) {
     guessed = guess.in_line(so_far.words, taught, seat, text)
     uses.push(Use { seat, meaning: guessed.meaning })
-    opening = if guessed.is_hunch { "It's only a hunch, but I" } else { "I" }
-    gloss = page.gloss(so_far, seat, guessed.meaning)
-    remarks.push("      {opening} take your \"{so_far.words[seat].name}\" to mean: {gloss}.")
-    if at == 0 or guessed.is_hunch {
-      remarks.push("      If not, type /meant and the sense's name, or just /meant for a list.")
-    }
+    remarks.push(replies.his_guess(so_far, seat, guessed))
   }
 
   so_far.add(Line { text, uses, turn }) catch _ { panic("the line was found to fit") }
   remarks.join("\n")
-}
-
-fn add_operators_line(edit so_far: Poem, edit rng: Rng) -> Text {
-  at = so_far.lines.size
-  operator.take_turn(edit so_far, edit rng)
-  announce(so_far, at)
-}
-
-// A line of the operator's, with its number and its senses.
-fn announce(so_far: Poem, at: Size) -> Text {
-  require at < so_far.lines.size
-  claim never panics
-
-  var rows: List<Text> = [page.numbered(so_far, at)]
-  for use in so_far.lines[at].uses {
-    gloss = page.gloss(so_far, use.seat, use.meaning)
-    rows.push("      My \"{so_far.words[use.seat].name}\" means: {gloss}.")
-  }
-
-  rows.join("\n")
 }
