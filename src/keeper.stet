@@ -35,12 +35,6 @@ pub fn open(name: Str) -> (Ride, Keeper) {
   (riding, Keeper { file: FileInUse { name, saved: contents } })
 }
 
-// What follows /save, or none if the line isn't that command.
-pub fn save_request(line: Str) -> Text? {
-  (command, rest) = line.cut(' ')
-  if command.lower_ascii() == "/save" { unicode.trim(rest else "") } else { none }
-}
-
 // Answers /save.
 pub fn Keeper.save(edit self, name: Str, riding: Ride) -> Text {
   // A panic would lose the poem.

@@ -233,7 +233,8 @@ test "whatever came before, leaving puts the whole ride in the file or ends on \
         :overwrite => write_file("{folder}/ride", "shopping")
       }
 
-      _ = twin.hear(typed) + enter(app, typed)
+      _ = enter(app, typed)
+      if event is not :save { _ = twin.hear(typed) }
     }
 
     if enter(app, "/save").starts_with("No file is in use.") { return }

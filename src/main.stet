@@ -1,4 +1,5 @@
-// Six Words on a Carousel. This module only reads and prints lines.
+// Six Words on a Carousel. This module reads the options, hands each typed line to the booth, the
+// ride or the keeper, and prints their replies. It ends the sitting on /quit, Ctrl-D or Ctrl-C.
 import cli
 import io
 import random { Rng }
@@ -7,6 +8,7 @@ import system
 import tasks
 import unicode
 import ./booth { Booth }
+import ./commands
 import ./keeper { Keeper }
 import ./page
 import ./poem { SixWords }
@@ -53,11 +55,12 @@ fn pick_words(edit input: io.Reader, edit rng: Rng) -> SixWords? {
   loop {
     if picking.six_words() is some(words) { return words }
     line = try ask(edit input, picking.prompt())
-    if line.lower_ascii() == "/quit" { return none }
-    if line.starts_with("/") {
-      say("Pick your six words first, or type /quit to leave.")
-    } else {
-      picking.hear(line, edit rng) catch refusal { say("{refusal} Try that line again.") }
+    match commands.parse(line) {
+      :command(:quit) => return none
+      :command(_) | :save(_) => say("Pick your six words first, or type /quit to leave.")
+      :blank | :words => {
+        picking.hear(line, edit rng) catch refusal { say("{refusal} Try that line again.") }
+      }
     }
   }
 }
@@ -65,7 +68,7 @@ fn pick_words(edit input: io.Reader, edit rng: Rng) -> SixWords? {
 fn go_round(edit input: io.Reader, edit riding: Ride, edit keeping: Keeper) {
   while not riding.is_over {
     line = ask(edit input, prompts.next(riding.so_far, keeping.has_file())) else return
-    if keeper.save_request(line) is some(name) {
+    if commands.parse(line) is :save(name) {
       say(keeping.save(name, riding))
       continue
     }
@@ -122,7 +125,7 @@ fn new_ride(seed: Int) -> u8 {
   say(booth.welcome())
   picked = pick_words(edit input, edit rng) catch e { return io.report(2, "carousel: {e}") }
   words = picked else return 0
-  ride_until_interrupted(edit input, "\nHold tight! {ride.help}", Ride(words, rng), Keeper())
+  ride_until_interrupted(edit input, "\nHold tight! {commands.help}", Ride(words, rng), Keeper())
 }
 
 // Says why, if the file can't be used.

@@ -69,7 +69,7 @@ test "main prints each prompt and each reply whole, and then the poem" with scen
       expected.add("{prompts.next(riding.so_far)}\n{riding.hear(line)}\n\n")
     }
 
-    expect play("{six}\n{typed.join("\n")}\n").cut_text("{ride.help}\n\n").1
+    expect play("{six}\n{typed.join("\n")}\n").cut_text("{commands.help}\n\n").1
       == "{expected}{page.souvenir(riding.so_far)}\n"
   })
 }

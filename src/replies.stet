@@ -16,9 +16,9 @@ pub const no_such_line = "I have no such line."
 pub const not_a_line_number = "Type /again, or /again and a line number."
 pub const goodbye = "Mind the step."
 
-pub fn unknown_command(name: Str) -> Text { "I don't know /{name}. Try /help." }
+pub fn unknown_command(name: Str) -> Text { "I don't know {name}. Try /help." }
 
-pub fn type_it_alone(name: Str) -> Text { "Type /{name} by itself." }
+pub fn type_it_alone(name: Str) -> Text { "Type {name} by itself." }
 
 pub fn undone(so_far: Poem) -> Text { "Back we go, to line {so_far.lines.size + 1}." }
 

@@ -1,4 +1,4 @@
-import ./ride
+import ./commands
 import ./samples { pass_turns, ride_after }
 
 // The words whose senses a reply lists.
@@ -37,12 +37,5 @@ test "/meant and /senses alone list the senses of the right words, in the envoi 
   expect headings(riding.hear("/senses")) == "BANK SPRING"
   pass_turns(edit riding, 1)
   expect headings(riding.hear("/senses")) == "SPRING LIGHT POST RING FALL BANK"
-  expect riding.hear("/help") == ride.help
-}
-
-test "a command may have any capitals, and one that's refused is named as it was typed" {
-  var riding = ride_after([])
-  expect riding.hear("/Frob x") == "I don't know /Frob. Try /help."
-  expect riding.hear("/UNDO 2") == "Type /UNDO by itself."
-  expect riding.hear("/POEM now") == "The page is blank."
+  expect riding.hear("/help") == commands.help
 }

@@ -1,6 +1,6 @@
 // The conversation in which a poem gets written. It takes a line and returns what to print.
 import random { Rng }
-import unicode
+import ./commands { Command }
 import ./correction
 import ./english
 import ./form
@@ -10,19 +10,6 @@ import ./operator
 import ./page
 import ./poem { Flaw, Line, Poem, SixWords, Use }
 import ./replies
-
-pub const help = """
-  Type a line that ends on the word I ask for, or one of these:
-    /meant SENSE    correct my guess about your last line, as in /meant coil
-    /meant 7 SENSE  the same for line 7, or /meant spring coil for your last "spring"
-    /meant "..."    give a sense of your own, in quotes
-    /senses [WORD]  explain the senses of the word that's coming up, or of another
-    /poem           read the poem so far
-    /undo           take back your last line, and my answer
-    /again [LINE]   send back my latest line, or another of mine, as in /again 8
-    /save FILE      keep this ride in a file, to go on with another day
-    /quit           get off early, with what we've written
-  """
 
 pub type Ride {
   pub readonly so_far: Poem,
@@ -105,7 +92,9 @@ spec fn again_request(text: Str) -> Str? {
   if name.lower_ascii() == "/again" { rest else "" } else { none }
 }
 
+// Takes any typed line but /save, and returns the reply.
 pub fn Ride.hear(edit self, text: Str) -> Text {
+  proved require commands.parse(text) is not :save(_)
   spec before = old @so_far
   spec at = before.lines.size
   claim @so_far.words == before.words
@@ -156,7 +145,7 @@ pub fn Ride.hear(edit self, text: Str) -> Text {
 
   // /again changes the one line that it names. If it's refused, it changes nothing at all.
   claim if again_request(text) is some(number) {
-    if which_line(number, at) is :his(sent_back) {
+    if commands.which_line(number, at) is :his(sent_back) {
       operator.is_second_try(before, @so_far, sent_back)
     } else {
       identical(self, old self)
@@ -176,16 +165,17 @@ pub fn Ride.hear(edit self, text: Str) -> Text {
       or text.lower_ascii() == "/quit"
       or (text.is_empty() and at == form.line_count))
 
-  if text.strip_prefix("/") is some(command) {
-    proof without_slash(text, command)  // The claims read the text, and obey reads the command.
-    return @obey(command)
+  match commands.parse(text) {
+    :blank => if @so_far.is_finished() { @get_off() } else { replies.take_your_time }
+    :words => @trade_lines(text)
+    :command(command) => @obey(command)
+    :save(_) => panic("/save goes to the keeper")
   }
+}
 
-  if @so_far.is_finished() {
-    return if text.is_empty() { @get_off() } else { replies.poem_is_full }
-  }
-
-  if text.is_empty() { return replies.take_your_time }
+// Adds the writer's line if it fits, and then his answer.
+fn Ride.trade_lines(edit self, text: Str) -> Text {
+  if @so_far.is_finished() { return replies.poem_is_full }
   if poem.misfit(@so_far.words, @so_far.lines.size, text) is some(reason) {
     return replies.misfit(@so_far, reason)
   }
@@ -200,38 +190,27 @@ pub fn Ride.hear(edit self, text: Str) -> Text {
   reply
 }
 
-proof fn without_slash(text: Str, command: Str) {
-  require text == "/" + command
-
-  (name, rest) = (command.cut(' ').0, command.cut(' ').1)
-  claim meant_request(text) == if name.lower_ascii() == "meant" { some(rest else "") } else { none }
-  claim again_request(text) == if name.lower_ascii() == "again" { some(rest else "") } else { none }
-  claim (text.lower_ascii() == "/undo") == (name.lower_ascii() == "undo" and rest is none)
-  claim (text.lower_ascii() == "/quit") == (name.lower_ascii() == "quit" and rest is none)
-}
-
-fn Ride.obey(edit self, command: Str) -> Text {
+fn Ride.obey(edit self, command: Command) -> Text {
   // A panic would lose the poem. But like any line of his, the one that /again asks for relies on
   // the stock's patterns, and on how a line is split into clauses.
   claim never panics except [operator.try_again, english.clauses]
 
-  (name, rest) = command.cut(' ')
-  match name.lower_ascii() {
-    "meant" => @correct(rest else "") catch problem { "{problem}" }
-    "senses" => replies.senses(@so_far, rest else "")
-    "poem" => page.draft(@so_far)
-    "undo" | "quit" if rest is not none => replies.type_it_alone(name)
-    "undo" => @undo()
-    "again" => @send_back(rest else "")
-    "help" => help
-    "quit" => @get_off()
-    else => replies.unknown_command(name)
+  match command {
+    :meant(request) => @correct(request) catch problem { "{problem}" }
+    :senses(names) => replies.senses(@so_far, names)
+    :poem => page.draft(@so_far)
+    :undo => @undo()
+    :again(request) => @send_back(request)
+    :help => commands.help
+    :quit => @get_off()
+    :not_alone(name) => replies.type_it_alone(name)
+    :unknown(name) => replies.unknown_command(name)
   }
 }
 
 // No other command needs those exceptions.
-pub fn is_obeyed_safely(take riding: Ride, command: Str) -> ProofOnly<Bool> {
-  require command.cut(' ').0.lower_ascii() != "again"
+pub fn is_obeyed_safely(take riding: Ride, command: Command) -> ProofOnly<Bool> {
+  require command is not :again(_)
   claim never panics
 
   _ = riding.obey(command)
@@ -250,13 +229,13 @@ fn Ride.undo(edit self) -> Text {
 }
 
 fn Ride.send_back(edit self, request: Str) -> Text {
-  claim if which_line(request, (old @so_far).lines.size) is :his(at) {
+  claim if commands.which_line(request, (old @so_far).lines.size) is :his(at) {
     operator.is_second_try(old @so_far, @so_far, at)
   } else {
     identical(self, old self)
   }
 
-  match which_line(request, @so_far.lines.size) {
+  match commands.which_line(request, @so_far.lines.size) {
     :his(at) => {
       operator.try_again(edit @so_far, at, edit @rng)
       replies.second_try(@so_far, at)
@@ -265,33 +244,6 @@ fn Ride.send_back(edit self, request: Str) -> Text {
     :no_such_line => replies.no_such_line
     :not_a_number => replies.not_a_line_number
   }
-}
-
-type SentBack = his(at: Size) | yours(at: Size) | no_such_line | not_a_number
-
-// Reads what follows /again, in a poem that has this many lines.
-fn which_line(request: Str, size: Size) -> SentBack {
-  require size <= form.line_count
-  spec said = unicode.trim(request)
-
-  // He takes back just an even line of the poem: the one that's named, or else the latest.
-  claim every at in 0..size {
-    (result == :his(at))
-      == (at % 2 == 1
-        and if said.is_empty() { at + 2 >= size } else { said.parse_digits(10) == at + 1 })
-  }
-
-  digits = unicode.trim(request)
-  if not digits.bytes.all(byte => byte.is_digit()) { return :not_a_number }
-  number = if digits.is_empty() {
-    size - size % 2
-  } else {
-    digits.parse_digits(10) else return :no_such_line  // It's too large for an Int.
-  }
-
-  if number == 0 or number > size { return :no_such_line }
-  at = number - 1
-  if form.author(at) is :operator { :his(at) } else { :yours(at) }
 }
 
 fn Ride.correct(edit self, request: Str) -> Text {
