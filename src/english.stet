@@ -72,7 +72,10 @@ pub fn owner_in(word: Str) -> Str? { word.strip_suffix("'s") }
 // The words of a line, in lower case and without punctuation. A hyphen separates two words, so
 // "half-light" ends on "light", while an apostrophe doesn't, so "spring's" isn't "spring".
 // A character that can't be seen, such as a soft hyphen, is passed over.
-pub fn words(line: Str) -> List<Text> { words_as_written(line).map(word => unicode.lower(word)) }
+pub fn words(line: Str) -> List<Text> {
+  plain = as_seen(line)
+  in_lower_case(pieces(plain))
+}
 
 pub fn words_as_written(line: Str) -> List<Text> {
   plain = as_seen(line)
@@ -93,6 +96,8 @@ fn pieces(plain: Str) -> List<Piece> {
     found.push(Piece { before, word, after: rest })
   }
 }
+
+fn in_lower_case(written: [Piece]) -> List<Text> { written.map(piece => unicode.lower(piece.word)) }
 
 fn as_seen(line: Str) -> Text {
   unicode.split_where(line, c => unicode.is_default_ignorable(c)).join("").replace("’", "'")

@@ -58,6 +58,9 @@ pub fn his_line(so_far: Poem, at: Size) -> Text {
 }
 
 pub fn second_try(so_far: Poem, at: Size) -> Text {
+  require at < so_far.lines.size
+  claim never panics
+
   "Let me try line {at + 1} again.\n\n{his_line(so_far, at)}"
 }
 

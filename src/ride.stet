@@ -2,7 +2,6 @@
 import random { Rng }
 import ./commands { Command }
 import ./correction
-import ./english
 import ./form
 import ./guess
 import ./memory { Lesson, Memory }
@@ -192,8 +191,8 @@ fn Ride.trade_lines(edit self, text: Str) -> Text {
 
 fn Ride.obey(edit self, command: Command) -> Text {
   // A panic would lose the poem. But like any line of his, the one that /again asks for relies on
-  // the stock's patterns, and on how a line is split into clauses.
-  claim never panics except [operator.try_again, english.clauses]
+  // the stock's patterns.
+  claim never panics except [operator.try_again]
 
   match command {
     :meant(request) => @correct(request) catch problem { "{problem}" }

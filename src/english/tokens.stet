@@ -22,7 +22,8 @@ pub data Token {
 }
 
 pub fn tokens(line: Str) -> List<Token> {
-  claim result.map(token => token.word) == words(line)
+  // These are the very words by which a line was let into the poem.
+  claim words(line) returns _ and result.map(token => token.word) == words(line)
 
   plain = as_seen(line)
   written = pieces(plain)
@@ -30,15 +31,16 @@ pub fn tokens(line: Str) -> List<Token> {
 
   // If every word has a capital, none is a name for that.
   has_lower = written.any(piece => starts_in_lower_case(piece.word))
+  lowered = in_lower_case(written)
   var found = List<Token>()
-  for at, piece in written {
+  for at, word in take lowered {
+    piece = written[at]
     gap: Gap = if at == 0 {
       :new_sentence
     } else {
       gap_between(written[at - 1], piece, ends.has(at - 1))
     }
 
-    word = unicode.lower(piece.word)
     is_name = has_lower and gap is not :new_sentence and word != piece.word
     owner_mark = piece.owner_mark(word, ends.has(at))
     found.push(Token { gap, text: piece.word, word, is_name, owner_mark })

@@ -26,7 +26,7 @@ pub fn Clause.has_name(self, span: Span) -> Bool { @tokens_in(span).any(token =>
 
 // A word, with all those before it that are tied to it.
 pub fn Clause.group(self, last: Int) -> Span {
-  claim min(last, 0) <= result.first <= last
+  claim min(last, 0) <= result.first <= last and result.last == last
 
   var first = last
   while @is_tied(first) { first -= 1 }
@@ -37,7 +37,7 @@ pub fn Clause.group(self, last: Int) -> Span {
 // A word, with the rest of the name or the hyphenated word that runs up to it. Unlike its group,
 // this leaves out the first word of "The Hague" or "Anna's Daisy".
 pub fn Clause.term(self, last: Int) -> Span {
-  claim min(last, 0) <= result.first <= last
+  claim min(last, 0) <= result.first <= last and result.last == last
 
   var first = last
   while @follows_hyphen(first)

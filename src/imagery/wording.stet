@@ -77,13 +77,13 @@ fn quote(clause: Clause, words: Span) -> Text {
   text + spelling(clause, words.last)
 }
 
+// He copies just the marks that hold two words together.
 fn written(gap: Gap) -> Str {
   match gap {
-    :space => " "
     :apostrophe => "' "
     :hyphen(_, typed) => typed
     :title_period => ". "
-    :new_clause | :new_sentence => panic("an image is within one clause")
+    :space | :new_clause | :new_sentence => " "
   }
 }
 
