@@ -1,4 +1,4 @@
-// The conversation in which a poem gets written. It takes a line and returns what to print.
+// The state of a ride, and what each typed line does to it.
 import random { Rng }
 import ./commands { Command }
 import ./correction
@@ -9,6 +9,8 @@ import ./operator
 import ./page
 import ./poem { Flaw, Line, Poem, SixWords, Use }
 import ./replies
+
+part ride/progress
 
 pub type Ride {
   pub readonly so_far: Poem,
@@ -22,73 +24,8 @@ pub type Ride {
   // He has only been taught senses that their words can take.
   claim knows_senses(@so_far.words, @taught)
 
-spec fn knows_senses(words: SixWords, taught: Memory) -> Bool {
-  every lesson in taught.lessons {
-    poem.is_known(words, Use { seat: lesson.seat, meaning: lesson.meaning })
-  }
-}
-
 pub fn Ride.new(take words: SixWords, take rng: Rng) -> Ride {
   Ride { so_far: Poem(words), taught: Memory(), rng }
-}
-
-// All that a ride on some six words needs in order to go on.
-pub data Progress { lines: List<Line>, lessons: List<Lesson>, turns: Size, rng: Rng }
-
-pub fn Ride.progress(self) -> Progress {
-  Progress { lines: @so_far.lines, lessons: @taught.lessons, turns: @turns, rng: @rng }
-}
-
-pub fn Ride.restore(take words: SixWords, take progress: Progress) -> Ride {
-  Progress { lines, lessons, turns, rng } = take progress
-  if not lessons.all(lesson => poem.can_mean(words[lesson.seat], lesson.meaning)) {
-    fail Flaw.unsound
-  }
-
-  taught = Memory.restore(lessons) else fail Flaw.unsound
-  so_far = Poem.restore(words, lines)
-  if not so_far.is_finished() and form.author(so_far.lines.size) is :operator { fail Flaw.unsound }
-  Ride { so_far, taught, turns, rng }
-}
-
-// Any ride can be restored, with nothing about it lost or changed, even by a field that's added
-// later.
-pub fn is_restored_whole(riding: Ride) -> ProofOnly<Bool> {
-  require not riding.is_over
-  claim succeeds and result
-
-  restored = Ride.restore(riding.so_far.words, riding.progress())
-  proof_only(identical(restored, riding))
-}
-
-// Whether a text could be the poem's next line.
-spec fn is_next_line(so_far: Poem, text: Str) -> Bool {
-  not text.is_empty()
-    and not text.starts_with("/")
-    and so_far.lines.size < form.line_count
-    and poem.misfit(so_far.words, so_far.lines.size, text) is none
-}
-
-// Whether the line that comes after this poem has the guessed sense for each of its end words.
-spec fn is_guessed(before: Poem, taught: Memory, line: Line) -> Bool {
-  before.lines.size < form.line_count
-    and line.uses.map(use => use.seat) == form.seats(before.lines.size)
-    and every use in line.uses {
-      not use.is_corrected
-        and use.meaning == guess.in_line(before.words, taught, use.seat, line.text).meaning
-    }
-}
-
-// What follows /meant, or none if the text isn't that command.
-spec fn meant_request(text: Str) -> Str? {
-  (name, rest) = text.cut(' ')
-  if name.lower_ascii() == "/meant" { rest else "" } else { none }
-}
-
-// The same for /again.
-spec fn again_request(text: Str) -> Str? {
-  (name, rest) = text.cut(' ')
-  if name.lower_ascii() == "/again" { rest else "" } else { none }
 }
 
 // Takes any typed line but /save, and returns the reply.
@@ -279,4 +216,40 @@ fn add_writers_line(edit so_far: Poem, taught: Memory, text: Str, turn: Size) ->
 
   so_far.add(Line { text, uses, turn }) catch _ { panic("the line was found to fit") }
   remarks.join("\n")
+}
+
+spec fn knows_senses(words: SixWords, taught: Memory) -> Bool {
+  every lesson in taught.lessons {
+    poem.is_known(words, Use { seat: lesson.seat, meaning: lesson.meaning })
+  }
+}
+
+// Whether a text could be the poem's next line.
+spec fn is_next_line(so_far: Poem, text: Str) -> Bool {
+  not text.is_empty()
+    and not text.starts_with("/")
+    and so_far.lines.size < form.line_count
+    and poem.misfit(so_far.words, so_far.lines.size, text) is none
+}
+
+// Whether the line that comes after this poem has the guessed sense for each of its end words.
+spec fn is_guessed(before: Poem, taught: Memory, line: Line) -> Bool {
+  before.lines.size < form.line_count
+    and line.uses.map(use => use.seat) == form.seats(before.lines.size)
+    and every use in line.uses {
+      not use.is_corrected
+        and use.meaning == guess.in_line(before.words, taught, use.seat, line.text).meaning
+    }
+}
+
+// What follows /meant, or none if the text isn't that command.
+spec fn meant_request(text: Str) -> Str? {
+  (name, rest) = text.cut(' ')
+  if name.lower_ascii() == "/meant" { rest else "" } else { none }
+}
+
+// The same for /again.
+spec fn again_request(text: Str) -> Str? {
+  (name, rest) = text.cut(' ')
+  if name.lower_ascii() == "/again" { rest else "" } else { none }
 }
