@@ -128,24 +128,16 @@ pub fn Poem.take_back(edit self) {
 pub fn Poem.correct(edit self, at: Size, position: Size, meaning: Meaning) {
   require at < @lines.size and form.author(at) is :writer and position < @lines[at].uses.size
   proved require is_known(@words, Use { seat: @lines[at].uses[position].seat, meaning })
-  claim @words == old @words and @lines.size == (old @lines).size
-  claim @lines[at].uses.size == (old @lines)[at].uses.size
-  claim @lines[at].uses[position]
-    == Use { seat: (old @lines)[at].uses[position].seat, meaning, is_corrected: true }
+
+  // That one meaning changes, and nothing else.
+  claim @words == old @words
+  claim @is_correction_of(old self, at, position, meaning)
 
   // The operator can't now pick the sense that the writer meant, while he has another.
   claim {
     seat = @lines[at].uses[position].seat
     not @is_fair(Use { seat, meaning })
       or every other in 0..@words[seat].senses.size { @is_used(seat, other) }
-  }
-
-  // Nothing else changes.
-  claim @is_correction_of(old self, at, position, meaning)
-  claim @lines[at].text == (old @lines)[at].text
-  claim every other in 0..@lines.size { other == at or @lines[other] == (old @lines)[other] }
-  claim every other in 0..@lines[at].uses.size {
-    other == position or @lines[at].uses[other] == (old @lines)[at].uses[other]
   }
 
   edit use = @lines[at].uses[position]
@@ -210,12 +202,7 @@ pub fn Poem.neglected_senses(self, seat: Seat) -> List<Size> {
 
   unused = @unused_senses(seat)
   if not unused.is_empty() { return unused }
-  var oldest: Size = 0
-  for sense in 1..@words[seat].senses.size {
-    if @turn_of(seat, sense) < @turn_of(seat, oldest) { oldest = sense }
-  }
-
-  [oldest]
+  [@longest_waiting(seat, List.filled_by(@words[seat].senses.size, sense => Size(sense)))]
 }
 
 // The senses that the operator may choose from when this line of his is sent back.
@@ -240,8 +227,15 @@ pub fn Poem.senses_to_replace(self, at: Size, seat: Seat) -> List<Size> {
   }
 
   // A word that has just one sense has no other to offer.
-  oldest = others.min_by(sense => @turn_of(seat, sense)) else return [0]
-  [oldest]
+  if others.is_empty() { [0] } else { [@longest_waiting(seat, others)] }
+}
+
+// Of these senses of a word, the one whose latest line is furthest up the poem.
+fn Poem.longest_waiting(self, seat: Seat, senses: [Size]) -> Size {
+  claim senses.has(result)
+
+  senses.min_by(sense => @last_heard(seat, sense) else panic("every sense has been used"))
+    else panic("there's a sense to choose")
 }
 
 fn Poem.is_heard_elsewhere(self, at: Size, seat: Seat, sense: Size) -> Bool {
@@ -250,10 +244,6 @@ fn Poem.is_heard_elsewhere(self, at: Size, seat: Seat, sense: Size) -> Bool {
 
   @lines[..at].any(line => line.has_sense(seat, sense))
     or @lines[at + 1..].any(line => line.has_sense(seat, sense))
-}
-
-fn Poem.turn_of(self, seat: Seat, sense: Size) -> Size {
-  @last_heard(seat, sense) else panic("every sense has been used")
 }
 
 pub spec fn Poem.is_used(self, seat: Seat, sense: Int) -> Bool { is_used_in(@lines, seat, sense) }
