@@ -25,12 +25,7 @@ const envoi_patterns: List<Text> = [
 ]
 
 // What he has chosen for a line, before he puts it into words.
-data Idea {
-  image: Image,
-  uses: List<Use>,
-  pattern: Text,
-  spares: List<Text>,  // Patterns for the same senses, of which at least one isn't his choice.
-}
+data Idea { image: Image, uses: List<Use>, pattern: Text }
 
 // Adds the operator's line to the poem.
 pub fn take_turn(edit so_far: Poem, edit rng: Rng) {
@@ -43,7 +38,7 @@ pub fn take_turn(edit so_far: Poem, edit rng: Rng) {
 
   at = so_far.lines.size
   idea = pick_idea(so_far, at, edit rng)
-  so_far.add(write_out(so_far, at, idea, idea.pattern)) catch _ {
+  so_far.add(write_out(so_far, at, idea)) catch _ {
     panic("each of a word's patterns ends on that word")
   }
 }
@@ -56,26 +51,24 @@ fn pick_idea(so_far: Poem, at: LineIndex, edit rng: Rng) -> Idea {
   end_seat = form.end_seat(at)
   end_sense = pick_sense(so_far, at, end_seat, edit rng)
   ending = so_far.words[end_seat].senses[end_sense]
-  var uses = List<Use>(), pattern = "", spares = List<Text>()
+  var uses = List<Use>(), pattern = ""
   if form.middle_seat(at) is some(seat) {
     sense = pick_sense(so_far, at, seat, edit rng)
     uses.push(Use { seat, meaning: :listed(sense) })
     middle = so_far.words[seat].senses[sense]
     pattern = envoi_pattern(middle, ending, edit rng)
-    spares = envoi_patterns.map(frame => with_keepsakes(frame, middle, ending))
   } else {
     pattern = stanza_pattern(ending, image, edit rng)
-    spares = [for_kind(ending, image), ending.anything]
   }
 
   uses.push(Use { seat: end_seat, meaning: :listed(end_sense) })
-  Idea { image, uses, pattern, spares }
+  Idea { image, uses, pattern }
 }
 
-fn write_out(so_far: Poem, at: Size, idea: Idea, pattern: Str) -> Line {
+fn write_out(so_far: Poem, at: Size, idea: Idea) -> Line {
   require 0 < at <= so_far.lines.size
 
-  text = in_style_of(so_far.lines[at - 1].text, fill(pattern, idea.image))
+  text = in_style_of(so_far.lines[at - 1].text, fill(idea.pattern, idea.image))
   Line { text, uses: idea.uses, borrowed: idea.image.noun }
 }
 
@@ -86,22 +79,40 @@ pub fn try_again(edit so_far: Poem, at: Size, edit rng: Rng) {
   claim is_second_try(old so_far, so_far, at)
 
   sent_back = english.words(so_far.lines[at].text)
-  idea = pick_idea(so_far, at, edit rng)
+  var idea = pick_idea(so_far, at, edit rng)
+  var patterns = [idea.pattern] + suitable_patterns(so_far.words, idea)
 
-  // If he has had to keep the senses, it takes another pattern to make a real change.
-  var patterns = [idea.pattern] + idea.spares
+  // If he has had to keep the senses, it takes another pattern to make a real change. So he prefers
+  // the one with the most words that weren't in the old line.
   if idea.uses == so_far.lines[at].uses {
-    patterns.sort_by(pattern => -english.words(pattern).count(word => not sent_back.has(word)))
+    patterns.sort_with((a, b) => count_new_words(a, sent_back) > count_new_words(b, sent_back))
   }
 
-  for pattern in patterns {
-    line = write_out(so_far, at, idea, pattern)
+  for pattern in take patterns {
+    idea.pattern = pattern
+    line = write_out(so_far, at, idea)
     if english.words(line.text) == sent_back { continue }
     so_far.replace(at, line) catch _ { panic("each of a word's patterns ends on that word") }
     return
   }
 
   panic("each sense has patterns that differ")
+}
+
+// The patterns that say an idea's senses and suit its image. There are always at least two.
+fn suitable_patterns(words: SixWords, idea: Idea) -> List<Text> {
+  ending = chosen_sense(words, idea.uses[idea.uses.size - 1])
+  [middle, _] = idea.uses else return [for_kind(ending, idea.image), ending.anything]
+  envoi_patterns.map(frame => with_keepsakes(frame, chosen_sense(words, middle), ending))
+}
+
+fn chosen_sense(words: SixWords, use: Use) -> read Sense {
+  :listed(sense) = use.meaning else panic("he only chooses listed senses")
+  words[use.seat].senses[sense]
+}
+
+fn count_new_words(pattern: Str, old_words: [Text]) -> Size {
+  english.words(pattern).count(word => not old_words.has(word))
 }
 
 fn pick_sense(so_far: Poem, at: Size, seat: Seat, edit rng: Rng) -> Size {
