@@ -60,8 +60,9 @@ pub fn Keeper.catch_up(edit self, riding: Ride) -> Text? {
   @try_to_save(copy file.name, contents)
 }
 
-// His last line as the writer leaves, if he has one.
-pub fn Keeper.farewell(edit self, riding: Ride) -> Text? {
+// As the writer leaves, saves the ride unless the file in use already has all of it. Returns his
+// last line, if he has one: why that failed, or how to go on.
+pub fn Keeper.save_on_leaving(edit self, riding: Ride) -> Text? {
   claim never panics
 
   // He has found the whole ride in the file, or has put it there, or says that he couldn't.

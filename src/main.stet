@@ -101,7 +101,7 @@ fn ride_and_print(
 
   // However the ride ended, the writer gets what was written, before any wait for the disk.
   if has_poem { Console.print(page.souvenir(riding.so_far)) }
-  if keeping.farewell(riding) is some(line) { Console.print(line) }
+  if keeping.save_on_leaving(riding) is some(line) { Console.print(line) }
   exit_code
 }
 
