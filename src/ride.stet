@@ -144,7 +144,7 @@ fn Ride.obey(edit self, command: Command) -> Text {
   }
 }
 
-// No other command needs those exceptions.
+// No other command needs that exception.
 pub fn is_obeyed_safely(take riding: Ride, command: Command) -> ProofOnly<Bool> {
   require command is not :again(_)
   claim never panics
