@@ -69,8 +69,9 @@
 - A name is a word with a capital anywhere in it, in the middle of a sentence, so long as some word
   of that line starts in lower case. Names stand together if nothing but space, hyphens, apostrophes
   or a title's period comes between them. He keeps their capitals, and gives them no "the" that I
-  didn't, so "a Ford" stays "a Ford".
-- A sentence starts with each line, and after `!`, `?` or a period that isn't a title's.
+  didn't, so "a Ford" stays "a Ford". I'm, I'll, I'd and I've are no part of a name.
+- A sentence starts with each line, and after `!`, `?` or a period that isn't a title's. A title
+  counts with or without its period.
 - A word is hyphenated if its parts are joined by one hyphen, with no space. Unicode's hyphen and
   non-breaking hyphen count too. He keeps each hyphen as it was typed.
 - He passes over a hyphenated word, or names that stand together, if one of the six words is among

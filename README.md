@@ -1,156 +1,150 @@
 # Six Words on a Carousel
 
-Write a sestina with a partner who brings each of your six end words around again in a different
-sense. You pick the words from a stock of twelve, each with seven senses, and then trade lines with
-the carousel's operator. He guesses which sense you used, and answers with a neglected sense of his
-own end word, built from an image in your lines. After 39 lines you get the poem, and each word's
-journey through it.
+This terminal program helps a beginner write a sestina. A sestina is a poem of six stanzas, each of
+six lines. The same six words end the lines of every stanza, in a new order each time. Three more
+lines, called the envoi, close the poem with two of the words in each. It needn't rhyme.
+
+Your partner is the carousel's operator. You pick six words from his stock of twelve, each of which
+has seven senses. Then you write the odd lines, and he writes the even ones. He guesses which sense
+you meant, and answers with a neglected sense of his own end word, in a line that's built around one
+of your images. At the end you get the poem, and each word's journey through it.
+
+## How to write a poem
+Build the program and start it. The seed is optional, and makes him give the answers shown here.
 
     stet build
-    tmp/main
+    tmp/main --seed 1
 
-To watch a whole ride, run `tmp/main --seed 5 < test/poem.txt`. A seed gives the same answers to the
-same lines.
+He welcomes you, lists his stock, and asks for your words. In this example you type three things: the
+six words, the line about your grandad, and `/meant coil`, which corrects his guess.
 
-    Line 3 is yours. End on POST.
-    Unused senses of post: mail, pole, station, job, online, notice, finish
-    She tied her goat to a crooked post,
-          I take your "post" to mean: an upright pole.
+```text
+Type six of them, or press Enter and I'll pick.
+spring light post ring fall bank
 
-       4  Her goat is mastermind to a smuggling ring.
-          My "ring" means: a band of criminals.
+Hold tight! Type a line that ends on the word I ask for, or one of these:
+  /meant SENSE    correct my guess about your last line, as in /meant coil
+  /meant 7 SENSE  the same for line 7, or /meant spring coil for your last "spring"
+  /meant "..."    give a sense of your own, in quotes
+  /senses [WORD]  explain the senses of the word that's coming up, or of another
+  /poem           read the poem so far
+  /undo           take back your last line, and my answer
+  /again [LINE]   send back my latest line, or another of mine, as in /again 8
+  /save FILE      keep this ride in a file, to go on with another day
+  /quit           get off early, with what we've written
 
-| Type | To |
-|-|-|
-| `/meant coil` | correct his guess about your last line. `/meant` alone lists the senses |
-| `/meant 1 coil`, `/meant spring coil` | correct line 1, or your latest "spring" |
-| `/meant "a pony's name"` | give a sense that he doesn't know. He says which listed ones he may still use |
-| `/senses`, `/senses spring` | see what a word's senses mean, and where they were used |
-| `/poem`, `/undo`, `/help` | read the poem, take back your last turn, or list the commands |
-| `/again`, `/again 8` | send back his latest line, or line 8, and get a new one in its place |
-| `/save FILE` | keep the ride in a file, which he keeps up to date. `/save` alone says which is in use, and if it's behind |
-| `/quit`, Ctrl-D or Ctrl-C | stop early, with the poem and the journeys so far |
+~ Stanza 1 of 6: spring, light, post, ring, fall, bank ~
+Line 1 is yours. End on SPRING.
+Unused senses of spring: season, coil, water, leap, bounce, arise, trap
+My grandad mended it with one new spring
+      It's only a hunch, but I take your "spring" to mean: the season after winter.
+      If not, type /meant and the sense's name, or just /meant for a list.
 
-After `/again` he takes the end word in another sense. But he still never repeats a sense while one
-is unused, so if the poem's other lines have all six others, he says the same one in other words.
-He may then have just two wordings, or three in the envoi, so a second `/again` can bring back the
-line that you first sent back.
+   2  I think of my grandad, and my old heart grows light
+      My "light" means: free of care.
 
-Once you've typed `/save ride`, each line, correction, `/again` and `/undo` is in that file before
-the next prompt, so you can get off at any time, or just close the terminal.
+Line 3 is yours. End on POST.
+Unused senses of post: mail, pole, station, job, online, notice, finish
+/meant coil
+Thank you. In line 1, "spring" means: a coil of metal.
+
+Line 3 is yours. End on POST.
+Unused senses of post: mail, pole, station, job, online, notice, finish
+```
+
+Go on like this to line 39, and then press Enter for your poem. You can leave sooner by `/quit`,
+Ctrl-D or Ctrl-C, and you still get what you've written. To watch a whole ride, run
+`tmp/main --seed 5 < test/poem.txt`.
+
+Once you've corrected a line, he takes a line much like it your way. A sense that you give in your
+own words uses up none of his, even if it means the same as one.
+
+If you dislike a line of his, type `/again`, and he takes its end word in another sense. If the
+poem's other lines have all six other senses, he says the same one in other words. He may then have
+only two or three wordings to go between.
+
+### Stopping and going on
+Once you've typed `/save ride`, each change is in the file called ride before the next prompt, so you
+can leave at any time, or just close the terminal. `/save` alone says which file is in use, and
+whether it's behind.
 
     tmp/main --resume ride    # go on, as if you had never left
     tmp/main --print ride     # print the poem and the journeys
 
-He never writes over anything but this ride's own last save. If the name is taken, if another
-terminal has changed the file, or if the disk is full, he says `Not saved:` and why, and the ride
-goes on. If the file in use is behind when you leave by `/quit`, Ctrl-D or Ctrl-C, he tries once more,
-and if that fails his last line is `Not saved:` too. Closing the terminal gives him no such chance.
+He writes over nothing but this ride's own last save. If the name is taken, if another terminal has
+changed the file, or if the disk is full, he says `Not saved:` and why, and the ride goes on. If the
+file is behind when you leave, he tries once more, unless you close the terminal.
 
-Terminals take turns at saving, but he can't notice a change that some other program makes in the
-very instant of his save. The file isn't for editing by hand, and a changed one is refused. He reads
-all of a file before he judges it, so naming a huge one by mistake takes time and memory.
-
-Each word has a file in src/stock/, and a new one needs a file there and an entry in src/stock.stet.
-A saved ride knows a sense by its position, so a new sense goes last.
-
-## What he gets wrong
-He goes by cue words, so if you range over a word's senses, expect to correct about two guesses in
-five. Once you've corrected a line, he takes a line much like it your way. He judges that only by
-the words that they share, so he can misjudge a line: "I will not let it fall" follows a correction
-of "I will not let you fall", and "Never let me fall" doesn't.
-
-His lines are hand-written patterns, fitted around your images. He borrows a hyphenated word, or
-names that stand together, whole or not at all, but he may still pick an odd image, such as "the
-fastest". He knows a name only by a capital in the middle of a sentence, which has its limits:
-- At the start of a sentence, Daisy becomes "the daisy", New York "York" and Mrs. Woods "Woods".
-- Any period ends a sentence, but for that of Mr., Mrs., Ms., Dr. or St. So John F. Kennedy becomes
-  "John F", the U.S. "the U", and Prof. Smith "Prof".
-- A word in lower case parts two names, as in "the Statue of Liberty" or "Omar al-Rashid". He takes
-  "I" for you, so Elizabeth I becomes "Elizabeth".
-- Quoted speech doesn't start a sentence, so from `She said, "The river is high"` he borrows "The
-  river", capital and all.
-
-He follows your style only in part. A name that opens his line may gain a capital, so eBay becomes
-"EBay". Even if you leave capitals off, he keeps one for "I", for "Grandma" and the like, and where
-he opens with a quotation. In a line of capitals, "MY RUSTY GATE" gives "my RUSTY gate". He leaves off
-his period only if your line ends in a letter, and not in a closing quote or an emoji.
-
-He can't tell an owner's 's from that of "is" or "has", so after 's he borrows only a name, or a noun
-that he knows. He passes over "Tom's tuba" along with "Tom's asleep", and takes "Tom's home" for a
-place even if you meant that Tom is home. His verbs agree with the nouns on his lists. He also knows
-that feet, teeth and people are plural, and that news, canvas, gas, lens, atlas and a name after Mr.,
-Mrs., Ms., Dr. or St. are singular. For other nouns he goes by the ending, so he'll write "the cattle
-is", "the cosmos are" and "Miss Woods are".
+### His limits
+- He guesses by cue words, so if you range over a word's senses, expect to correct about two guesses
+  in five. He compares lines only by the words that they share, so "I will not let it fall" follows
+  a correction of "I will not let you fall", and "Never let me fall" doesn't.
+- His lines are hand-written patterns. He may pick an odd image for one, such as "the fastest", or
+  take a person for a place, as in "Across Mrs. Woods".
+- He knows a name only by a capital in the middle of a sentence. At the start of one, Daisy becomes
+  "the daisy", and New York "York". Quoted speech doesn't start a sentence, so from
+  `She said, "The river is high"` he borrows "The river", capital and all.
+- His only titles are Mr, Mrs, Ms, Dr and St. Any other period ends a sentence, so John F. Kennedy
+  becomes "John F". A word in lower case parts two names, as in "the Statue of Liberty". "I" is no
+  part of a name, so Elizabeth I becomes "Elizabeth".
+- He follows your capitals and periods only in part. A line of his may open with "EBay", and "MY
+  RUSTY GATE" gives "my RUSTY gate".
+- He can't tell an owner's 's from that of "is" or "has", so after 's he borrows only a name or a
+  noun that he knows. He passes over "Tom's tuba" along with "Tom's asleep".
+- His verbs agree with the nouns that he knows, which include feet, teeth, people, news, canvas, gas,
+  lens and atlas, and he takes a name with a title as singular. For other nouns he goes by the ending,
+  so he writes "the cattle is" and "Miss Woods are".
+- He can't notice a change that another program makes to a file in the very instant of his save. He
+  refuses a file that was edited by hand, and he reads all of a file, however huge, before he judges
+  it.
 
 ## What's proved
-- Each stanza takes the end words of the one before in the sestina's spiral, and the envoi has all
-  six.
-- The poem never holds a line that lacks the end words of its place. This is checked as each line is
-  added or replaced. That the operator's lines always pass, and how a line is split into words, are
-  only tested.
-- While the poem has room, a line of yours that has its end words and doesn't start with `/` goes
-  in unchanged, the earlier lines stay, and he answers any but the last. Reading that line from the
-  terminal, which drops the space at its ends, is only tested.
-- The operator never chooses a sense that a line has used while that word has an unused one. A line
-  of yours counts in the sense that he guessed, until you correct it.
-- His line is made from a pattern that was written for the sense that he chose, or in the envoi
-  from a phrase for each of the two. Fitting in the image, and announcing that same sense, are only
-  tested.
-- His image is one that he found in your last three lines that had any, or else something around
-  the carousel. The noun of an image that he finds is never one of the six words. Finding and wording
-  images, and knowing a word by its endings, are only tested.
-- No image that he finds begins or ends between two words that he has read as joined by a hyphen, or
-  as names that stand together. Reading your line that way, and copying out the words with their
-  hyphens and apostrophes, are only tested.
-- A correction changes that one guess in a line of yours, and nothing else in the poem. If you name
-  a listed sense, that sense then counts as used. A sense in your own words uses up none of his, even
-  if it means the same as one. Working out which line and sense `/meant` names is only tested.
-- If your line resembles any in which you corrected that word, he guesses the sense of the one that
-  you typed last, even if you took it back. He forgets a correction only when you correct the same
-  word of the same line again. What counts as resembling is only tested.
-- `/again` replaces his latest line, or the line of his that you number, and no other line changes.
-  He builds the new line like any other, with an image from above it. That its words differ from
-  the old line's is checked on every call. That he always has other words, and follows your capitals
-  and punctuation, are only tested.
-- After `/again` he takes an unused sense, if the word has one. If it has none, and only the line
-  that you sent back had its sense, he keeps that sense.
-- An `/again` that's refused changes nothing in the ride, down to his next random choice.
-- `/undo` takes back your last line and any answer to it. No command but `/undo`, `/meant` and
-  `/again` changes the poem, and nor does a line or a `/meant` that's refused.
-- No line that you enter ends the ride but `/quit`, or a blank one once the poem is finished.
-- Any ride can be restored from its words and its saved progress, and is then the very same ride,
-  down to your corrections and his next random choice. No restored poem breaks the rotation.
-  Writing those parts as bytes, reading them back and finding the words in the stock are only tested.
-- A save that works puts that name in use. One that fails leaves the name in use as it was, or leaves
-  none if he found the file changed. That he saves after every change, and what a save leaves on the
-  disk, are only tested.
-- When he sees you off with a file in use, he has just found the whole ride in it, or saved it there,
-  or else his parting line starts `Not saved:`. That `/quit`, Ctrl-D and Ctrl-C all get that far, that
-  the line is printed last, and that he saves whenever he can, are only tested.
-- While no file is in use, a save can't write over any file. Once one is in use, it's only tested
-  that he refuses a name that's taken, and leaves alone a file that something else has changed.
-- `--print` changes no file and doesn't ask for input, and opening a ride changes no file.
-- No save, and no command but `/again`, can crash the ride, and nor can laying out the prompt or the
-  final poem and journeys. It's only tested that he can't crash while he opens a saved file, reads
-  your line, guesses at it or writes one of his own. The rules above hold for each turn that doesn't
-  crash.
+The three promises of the spec are proved, for every turn that doesn't crash.
+1. **The end words follow the rotation.** Each stanza takes the words of the one before in the
+   sestina's order, and the envoi has all six. Every line is checked as it goes in, so the poem never
+   holds one that lacks its end words.
+2. **He never repeats a sense while an unused one remains.** A line of yours counts in the sense that
+   he guessed, until you correct it.
+3. **His later choices respect your corrections.** A correction changes that one guess, and a listed
+   sense that you name then counts as used. If he finds a new line much like some that you corrected,
+   he follows the one that you typed last, even if you took it back.
+
+These are proved in the same way.
+- A line of yours that fits goes in unchanged, and one that's refused leaves the poem alone.
+- He makes his line from a pattern for the sense that he chose. Its image is one that he found in your
+  last three lines that had any, or else something around the carousel.
+- `/undo` takes back just your last turn. `/again` changes just the line that you sent back, and if
+  it's refused, it changes nothing. That the new line's words differ is checked on every call.
+- A ride can be rebuilt exactly from the parts that are saved, and opening one changes no file.
+- No save, and no command but `/again`, can crash the ride. Nor can laying out the final poem.
 
 ## What's only tested
-Besides what's named above: the guesses from cues, which sense he takes once all are used, what he
-borrows after 's, the number of his verbs, the order of the envoi's words, the picking of the six
-words, that each way of leaving gives you the poem, and all that's printed, including the prompts and
-the journeys. Only a reader can tell whether a pattern says the sense that it's filed under. The tests
-check that his own cues would take it that way.
+Everything else is only tested, including these jobs, which the proofs above rely on.
+- He splits your line into words, guesses its senses from cues, and judges whether two lines are alike.
+- He works out which line and which sense `/meant` names.
+- He finds images, fits them into his patterns, and always has a line that ends on the right word. He
+  doesn't crash while he reads your line, answers it or opens a file.
+- He prints the right prompts, replies and journeys, and each way of leaving gives you the poem.
+- He saves after every change, leaves other files alone, and reads back what he wrote.
 
-Random rides with corrections, typing mistakes, undos and lines sent back are compared with a
-separate model of the rules, in src/model.tests. It checks each prompt, each reply to a correction,
-each guess that follows one, and the sense and image of each of his lines. The spelling of names and
-hyphenated words is tested on random lines, and test/interrupt.py presses Ctrl-C on a real terminal.
-One seed's lines and one saved file, both from before `/again`, are pinned by tests.
+The tests compare random rides with a separate model of the rules, and try saving through kills,
+power cuts and disk errors. Only a reader can tell whether a pattern says the sense that it's filed
+under.
 
-In those rides, a twin is saved and resumed before every line, and has to give the same answers.
-src/saving.tests runs the whole program on a simulated disk, with kills, power cuts and disk errors
-during a save, Ctrl-C at each step of one, and three terminals that save at once. test/saving.py
-kills it on a real disk, and pastes his parting command into a shell. Leaving is tested after random
-mishaps to the file, and the refusal of bad files on every cut and changed byte of a sample.
+## For the next programmer
+NOTES.md has the rules in detail. `stet prove --thorough` checks the proofs, and
+`stet test --thorough --scripts` runs the tests. These files are in src/.
+
+| Subject | Code (.stet) | Tests (.tests) |
+|-|-|-|
+| What a typed line is, and what it does | main, commands, booth, ride | the same, and model |
+| The rotation, and which senses are used | form, poem | poem |
+| Guesses and corrections | guess, correction, memory | the same, and meant |
+| Reading a line, and finding its images | english, nouns, imagery | english, imagery, borrowing |
+| His lines | operator, stock, dictionary | operator, stock, again |
+| What's printed | prompts, replies, page | the same |
+| Saved rides | keeper, ride_file | ride_file, saving, save_faults, resuming, leaving |
+
+The tests share their helpers in samples.tests and terminal.tests. A new word needs a file in
+src/stock/ and an entry in src/stock.stet. A saved ride knows a sense by its position, so a new sense
+goes last.

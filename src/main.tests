@@ -1,9 +1,22 @@
 // These tests run the real main on a simulated machine.
 import system { FakeEnv, FakeLog, FakeStdout }
-import server/scenarios
+import server/scenarios { becomes_true, start_command }
 import ./prompts
-import ./samples { ride_after, six, whole_poem, writers_lines }
-import ./terminal { final_poem, play }
+import ./samples { grandad, ride_after, six, whole_poem, writers_lines }
+import ./terminal { enter, final_poem, play }
+
+const readme: Str = embed "../README.md"
+
+test "the README's example runs as it's shown" with scenarios {
+  scenarios.run(main, autostart: false, () => {
+    app = start_command("--seed 1")
+    var shown = "Type six of them, or press Enter and I'll pick.\n"
+    expect becomes_true(1s, () => app.stdout().ends_with(shown))
+    for line in [six, grandad, "/meant coil"] { shown.add("{line}\n{enter(app, line)}") }
+
+    expect readme.contains("```text\n{shown}```")
+  })
+}
 
 test "a whole ride prints the writer's lines as typed, and every word's journey" with scenarios {
   scenarios.run(main, autostart: false, () => {

@@ -29,7 +29,7 @@ pub fn tokens(line: Str) -> List<Token> {
   written = pieces(plain)
   ends = quotation_ends(written)
 
-  // If every word has a capital, none is a name for that.
+  // A capital in the middle of a sentence makes a name, unless no word starts in lower case.
   has_lower = written.any(piece => starts_in_lower_case(piece.word))
   lowered = in_lower_case(written)
   var found = List<Token>()
