@@ -7,7 +7,8 @@ lines, called the envoi, close the poem with two of the words in each. It needn'
 Your partner is the carousel's operator. You pick six words from his stock of twelve, each of which
 has seven senses. Then you write the odd lines, and he writes the even ones. He guesses which sense
 you meant, and answers with a neglected sense of his own end word, in a line that's built around one
-of your images. At the end you get the poem, and each word's journey through it.
+of your images. At the end you get the poem, and each word's journey, which lists the sense that it
+had in each line.
 
 ## How to write a poem
 Build the program and start it. The seed is optional, and makes him give the answers shown here.
@@ -106,8 +107,8 @@ The three promises of the spec are proved, for every turn that doesn't crash.
 2. **He never repeats a sense while an unused one remains.** A line of yours counts in the sense that
    he guessed, until you correct it.
 3. **His later choices respect your corrections.** A correction changes that one guess, and a listed
-   sense that you name then counts as used. If he finds a new line much like some that you corrected,
-   he follows the one that you typed last, even if you took it back.
+   sense that you name then counts as used. If he finds a new line much like some in which you
+   corrected that word, he follows the one that you typed last, even if you took it back.
 
 These are proved in the same way.
 - A line of yours that fits goes in unchanged, and one that's refused leaves the poem alone.
