@@ -120,7 +120,7 @@ These are proved in the same way.
 - No save, and no command but `/again`, can crash the ride. Nor can laying out the final poem.
 
 ## What's only tested
-Everything else is only tested, including these jobs, which the proofs above rely on.
+These jobs are only tested, though the rules above rely on several of them.
 - He splits your line into words, guesses its senses from cues, and judges whether two lines are alike.
 - He works out which line and which sense `/meant` names.
 - He finds images, fits them into his patterns, and always has a line that ends on the right word. He
